@@ -1,0 +1,76 @@
+// Says which keys are acceptable, which of them count as close, and how far apart two of them are.
+
+// Why a key was refused. Components are counted from 0.
+pub type KeyError = wrong_size(Sizes) | not_finite(Int)
+
+// Why a tolerance was refused.
+pub type ToleranceError = empty | not_finite(Int) | negative(Int)
+
+pub data Sizes { expected: Int, found: Int }
+
+KeyError is Shown {
+  fn text(self) -> Text {
+    match self {
+      :wrong_size(sizes) => "the key has {sizes.found.with_noun("component")}, not {sizes.expected}"
+      :not_finite(axis) => "component {axis} of the key isn't finite"
+    }
+  }
+}
+
+ToleranceError is Shown {
+  fn text(self) -> Text {
+    match self {
+      :empty => "the tolerance has no components"
+      :not_finite(axis) => "component {axis} of the tolerance isn't finite"
+      :negative(axis) => "component {axis} of the tolerance is negative"
+    }
+  }
+}
+
+// The largest gap that's allowed in each component of a key.
+pub type Tolerance { pub readonly limits: List<F64> }
+
+pub fn Tolerance.new(limits: [F64]) -> Tolerance fails ToleranceError {
+  if limits.is_empty() { fail :empty }
+  for axis, limit in limits {
+    if not limit.is_finite() { fail :not_finite(axis) }
+    if limit < 0.0 { fail :negative(axis) }
+  }
+
+  Tolerance { limits }
+}
+
+pub fn Tolerance.check_key(self, key: [F64]) fails KeyError {
+  if key.size != @limits.size {
+    fail :wrong_size(Sizes { expected: @limits.size, found: key.size })
+  }
+
+  if key.find_where(x => not x.is_finite()) is some(axis) { fail :not_finite(axis) }
+}
+
+// Whether two keys lie within tolerance of each other.
+pub fn Tolerance.covers(self, a: [F64], b: [F64]) -> Bool {
+  require a.size == @limits.size, b.size == @limits.size
+
+  for axis, limit in @limits {
+    if not (a[axis] - b[axis] <= limit and b[axis] - a[axis] <= limit) { return false }
+  }
+
+  true
+}
+
+// Returns the largest share of its limit that any component's gap takes up, for two keys that lie
+// within tolerance of each other. Shares have no unit, so meters can be weighed against degrees.
+pub fn Tolerance.distance(self, a: [F64], b: [F64]) -> F64 {
+  require a.size == @limits.size, b.size == @limits.size
+
+  var largest = 0.0
+  for axis, limit in @limits {
+    // Such keys are equal wherever the limit is 0.
+    if limit == 0.0 { continue }
+    share = (a[axis] - b[axis]).abs() / limit
+    if share > largest { largest = share }
+  }
+
+  largest
+}

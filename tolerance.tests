@@ -1,0 +1,53 @@
+test "a tolerance needs components that are finite and not negative" {
+  expect Tolerance.new([]) fails :empty
+  expect Tolerance.new([1.0, each(F64.nan(), F64.infinity(), -F64.infinity())]) fails :not_finite(1)
+  expect Tolerance.new([-5e-324, 1.0]) fails :negative(0)
+  expect Tolerance.new([0.0, -0.0, F64.max_value()]).limits.size == 3
+}
+
+test "a key needs one finite number for each component" {
+  tolerance = Tolerance.new([1.0, 1.0])
+  tolerance.check_key([F64.max_value(), -5e-324])
+  expect tolerance.check_key([1.0]) fails :wrong_size(Sizes { expected: 2, found: 1 })
+  expect tolerance.check_key([1.0, 2.0, 3.0]) fails :wrong_size(Sizes { expected: 2, found: 3 })
+  bad = each(F64.nan(), F64.infinity(), -F64.infinity())
+  expect tolerance.check_key([0.0, bad]) fails :not_finite(1)
+}
+
+test "a refusal says what's wrong" {
+  expect "{KeyError.wrong_size(Sizes { expected: 2, found: 1 })}"
+    == "the key has 1 component, not 2"
+  expect "{KeyError.not_finite(1)}" == "component 1 of the key isn't finite"
+  expect "{ToleranceError.negative(0)}" == "component 0 of the tolerance is negative"
+}
+
+test "each component has its own limit, and a gap may equal it" {
+  tolerance = Tolerance.new([0.5, 10.0])
+  expect tolerance.covers([0.0, 0.0], [0.5, -10.0])
+  expect not tolerance.covers([0.0, 0.0], [F64(0.5).nextafter(1.0), 0.0])
+  expect not tolerance.covers([0.0, 0.0], [0.0, -10.5])
+}
+
+test "a limit of 0 asks for equal numbers" {
+  tolerance = Tolerance.new([0.0, 2.0])
+  expect tolerance.covers([0.0, 1.0], [-0.0, 2.0])
+  expect not tolerance.covers([0.0, 1.0], [5e-324, 1.0])
+  expect tolerance.distance([0.0, 1.0], [-0.0, 2.0]) == 0.5
+}
+
+test "a gap that's too large for a float is outside any tolerance" {
+  huge = F64.max_value()
+  expect not Tolerance.new([huge]).covers([huge], [-huge])
+}
+
+test "within tolerance means what is_near does" (a: F64, b: F64, limit: F64) {
+  if not limit.is_finite() { return }
+  expect Tolerance.new([limit.abs()]).covers([a], [b]) == a.is_near(b, limit.abs())
+}
+
+test "the distance is the largest share of a limit" {
+  tolerance = Tolerance.new([1.0, 100.0])
+  expect tolerance.distance([0.0, 0.0], [0.5, 25.0]) == 0.5
+  expect tolerance.distance([0.0, 0.0], [0.5, -75.0]) == 0.75
+  expect tolerance.distance([3.0, 4.0], [3.0, 4.0]) == 0.0
+}
