@@ -1,0 +1,66 @@
+fn representatives<V: Owned>(map: TolerantMap<V>) -> List<List<F64>> {
+  map.entry_ids().filter_map(id => map.entry(id)?.representative)
+}
+
+fn map_of(tolerance: F64, keys: [F64]) -> TolerantMap<Int> {
+  var map = TolerantMap<Int>.new([tolerance])
+  for at, key in keys { _ = map.insert([key], at) }
+  map
+}
+
+test "readings that differ in their last digits share an entry, and are kept as they were given" {
+  var map = TolerantMap<Text>.new([1e-9])
+  first = map.insert([0.1 + 0.2], "summed")
+  second = map.insert([0.3], "typed")
+  expect first.outcome == :created and second.outcome == :joined and first.entry == second.entry
+  expect map.entry_count() == 1 and map.reading_count() == 2
+  expect representatives(map) == [[0.1 + 0.2]]
+  expect map.readings_of(first.entry).map(reading => reading.key[0]) == [0.1 + 0.2, 0.3]
+  expect map.reading(second.reading)?.value == "typed"
+}
+
+test "a chain of close values doesn't drift into one entry" {
+  map = map_of(1.0, [0.0, 0.75, 1.5, 2.25, 3.0])
+  expect representatives(map) == [[0.0], [1.5], [3.0]]
+}
+
+test "a reading joins the nearest of several, and they're all reported" {
+  var map = map_of(1.0, [0.0, 1.5])
+  placement = map.insert([1.0], 2)
+  expect placement.entry == 1 and placement.outcome == :ambiguous([1, 0])
+}
+
+test "equal distances go to the older representative, on whichever side it lies" {
+  side = each(-1.0, 1.0)
+  var map = map_of(1.0, [side, -side])
+  placement = map.insert([0.0], 2)
+  expect placement.entry == 0 and placement.outcome == :ambiguous([0, 1])
+}
+
+test "a reading stays in its entry when a nearer representative appears" {
+  map = map_of(1.0, [0.0, 1.0, 1.25])
+  expect map.reading(1)?.entry == EntryId(0) and map.find([1.0]) == EntryId(1)
+}
+
+test "gaps are weighed by each component's tolerance" {
+  var map = TolerantMap<Int>.new([1.0, 100.0])
+  by_length = map.insert([-0.75, 0.0], 0)
+  by_share = map.insert([0.5, 50.0], 1)
+  expect map.eligible([0.0, 0.0]) == [by_share.entry, by_length.entry]
+}
+
+test "a lookup finds an entry only within tolerance, and adds nothing" {
+  map = map_of(1.0, [0.0])
+  expect map.find([-1.0]) == EntryId(0) and map.find([1.5]) is none
+  expect map.entry(1) is none and map.reading(1) is none and map.readings_of(1).is_empty()
+}
+
+test "a bad key is refused, and changes nothing" {
+  var map = map_of(1.0, [0.0])
+  bad = each(F64.nan(), F64.infinity(), -F64.infinity())
+  expect map.insert([bad], 1) fails :not_finite(0)
+  expect map.find([bad]) fails :not_finite(0)
+  expect map.insert([0.0, 0.0], 1) fails :wrong_size(Sizes { expected: 1, found: 2 })
+  expect map.eligible([]) fails :wrong_size(Sizes { expected: 1, found: 0 })
+  expect map == map_of(1.0, [0.0])
+}
