@@ -62,3 +62,10 @@ pub fn Grouping.place(edit self, reading: ReadingId, key: [F64]) -> Placement {
   @entries[entry] = Entry { representative: key, members: Set.of([reading]) }
   Placement { reading, entry, outcome: :created }
 }
+
+// Takes a reading out of its entry, and removes the entry if that was its last.
+pub fn Grouping.remove(edit self, reading: ReadingId, from_entry: EntryId) {
+  edit members = @entries[from_entry].members
+  members.swap_remove(reading)
+  if members.is_empty() { @entries.swap_remove(from_entry) }
+}

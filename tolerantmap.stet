@@ -44,6 +44,15 @@ pub fn TolerantMap.insert(edit self, key: [F64], take value: V) -> Placement fai
   placement
 }
 
+// Takes a reading out and returns it, or returns none if it isn't in the map. The other readings
+// stay where they are, and so does the representative, even if it came from this reading. An entry
+// goes with its last reading.
+pub fn TolerantMap.withdraw(edit self, id: ReadingId) -> Reading<V>? {
+  reading = try @readings.swap_remove(id)
+  @grouping.remove(id, reading.entry)
+  reading
+}
+
 // Returns the entry that a reading with this key would join, or none if it would begin a new one.
 pub fn TolerantMap.find(self, key: [F64]) -> EntryId? fails KeyError { @eligible(key).first() }
 

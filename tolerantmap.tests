@@ -64,3 +64,30 @@ test "a bad key is refused, and changes nothing" {
   expect map.eligible([]) fails :wrong_size(Sizes { expected: 1, found: 0 })
   expect map == map_of(1.0, [0.0])
 }
+
+test "a withdrawn reading is handed back once" {
+  var map = map_of(1.0, [0.0, 0.5, 0.25, 0.75])
+  expect map.withdraw(1) == Reading { key: [0.5], value: 1, entry: 0 }
+  expect map.withdraw(1) is none and map.withdraw(-1) is none and map.reading(1) is none
+  expect map.readings_of(0).map(reading => reading.value) == [0, 2, 3]
+}
+
+test "a representative stays put when the reading that it came from is withdrawn" {
+  var map = map_of(1.0, [0.0, -1.0, 1.0])
+  _ = map.withdraw(0)
+  expect representatives(map) == [[0.0]] and map.entry(0)?.size() == 2
+  expect map.insert([1.5], 3).outcome == :created
+}
+
+test "an entry goes with its last reading, and neither id is used again" {
+  var map = map_of(1.0, [0.0])
+  _ = map.withdraw(0)
+  expect map.entry_count() == 0 and map.find([0.0]) is none
+  expect map.insert([0.5], 1) == Placement { reading: 1, entry: 1, outcome: :created }
+}
+
+test "withdrawing doesn't change which representative is the older" {
+  var map = map_of(1.0, [9.0, 1.0, -1.0])
+  _ = map.withdraw(0)
+  expect map.entry_ids() == [1, 2] and map.find([0.0]) == EntryId(1)
+}
