@@ -32,8 +32,8 @@ pub type Grouping {
   pub readonly next_id: EntryId,
 }
 
-pub fn Grouping.new(take tolerance: Tolerance) -> Grouping {
-  Grouping { tolerance, entries: Map(), next_id: 0 }
+pub fn Grouping.new(take tolerance: Tolerance, first_id: EntryId = 0) -> Grouping {
+  Grouping { tolerance, entries: Map(), next_id: first_id }
 }
 
 // Returns the entries whose representatives are within tolerance of a key, nearest first. Of two

@@ -3,15 +3,19 @@
 // Why a key was refused. Components are counted from 0.
 pub type KeyError = wrong_size(Sizes) | not_finite(Int)
 
-// Why a tolerance was refused.
-pub type ToleranceError = empty | not_finite(Int) | negative(Int)
+// Why a tolerance was refused. It has the wrong size if it doesn't fit the keys of an existing map.
+pub type ToleranceError = empty | not_finite(Int) | negative(Int) | wrong_size(Sizes)
 
 pub data Sizes { expected: Int, found: Int }
+
+Sizes is Shown {
+  fn text(self) -> Text { "{@found.with_noun("component")}, not {@expected}" }
+}
 
 KeyError is Shown {
   fn text(self) -> Text {
     match self {
-      :wrong_size(sizes) => "the key has {sizes.found.with_noun("component")}, not {sizes.expected}"
+      :wrong_size(sizes) => "the key has {sizes}"
       :not_finite(axis) => "component {axis} of the key isn't finite"
     }
   }
@@ -23,6 +27,7 @@ ToleranceError is Shown {
       :empty => "the tolerance has no components"
       :not_finite(axis) => "component {axis} of the tolerance isn't finite"
       :negative(axis) => "component {axis} of the tolerance is negative"
+      :wrong_size(sizes) => "the tolerance has {sizes}"
     }
   }
 }

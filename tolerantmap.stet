@@ -53,6 +53,26 @@ pub fn TolerantMap.withdraw(edit self, id: ReadingId) -> Reading<V>? {
   reading
 }
 
+// Dissolves every entry, and places the readings again under a new tolerance, oldest first. It
+// returns where each went, in that order. Readings keep their ids, and the entries get new ones.
+pub fn TolerantMap.regroup(edit self, tolerance: [F64]) -> List<Placement> fails ToleranceError {
+  checked = Tolerance.new(tolerance)
+  expected = @tolerance().size
+  if tolerance.size != expected { fail :wrong_size(Sizes { expected, found: tolerance.size }) }
+
+  // The ids carry on, so that one from before can't find an unrelated entry.
+  var regrouped = Grouping.new(checked, @grouping.next_id), placements = List<Placement>()
+  for id in @reading_ids() {
+    edit reading = @readings[id]
+    placement = regrouped.place(id, reading.key)
+    reading.entry = placement.entry
+    placements.push(placement)
+  }
+
+  @grouping = regrouped
+  placements
+}
+
 // Returns the entry that a reading with this key would join, or none if it would begin a new one.
 pub fn TolerantMap.find(self, key: [F64]) -> EntryId? fails KeyError { @eligible(key).first() }
 

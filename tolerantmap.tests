@@ -91,3 +91,33 @@ test "withdrawing doesn't change which representative is the older" {
   _ = map.withdraw(0)
   expect map.entry_ids() == [1, 2] and map.find([0.0]) == EntryId(1)
 }
+
+test "regrouping merges and splits entries, and keeps the readings" {
+  var map = map_of(0.25, [0.0, 2.0, 1.0])
+  expect map.regroup([1.0]) == [
+    Placement { reading: 0, entry: 3, outcome: :created },
+    Placement { reading: 1, entry: 4, outcome: :created },
+    Placement { reading: 2, entry: 3, outcome: :ambiguous([3, 4]) },
+  ]
+  expect map.tolerance() == [1.0] and representatives(map) == [[0.0], [2.0]]
+  expect map.reading(2) == Reading { key: [1.0], value: 2, entry: 3 }
+  expect map.entry(0) is none
+
+  _ = map.regroup([0.0])
+  expect representatives(map) == [[0.0], [2.0], [1.0]]
+}
+
+test "regrouping takes the remaining readings oldest first, and forgets withdrawn ones" {
+  var map = map_of(1.0, [0.0, 0.5, 0.75, 1.0])
+  _ = map.withdraw(0)
+  expect map.regroup([1.0]).map(placement => placement.reading) == [1, 2, 3]
+  expect representatives(map) == [[0.5]]
+}
+
+test "a bad tolerance is refused, and changes nothing" {
+  expect TolerantMap<Int>.new([-1.0]) fails :negative(0)
+  var map = map_of(1.0, [0.0, 0.5])
+  expect map.regroup([F64.nan()]) fails :not_finite(0)
+  expect map.regroup([1.0, 1.0]) fails :wrong_size(Sizes { expected: 1, found: 2 })
+  expect map == map_of(1.0, [0.0, 0.5])
+}
