@@ -1,0 +1,174 @@
+// Compares the map with a slow model that's written from the spec, and calls none of its code.
+
+import random
+import tolerantmap { EntryId, Outcome, Placement, ReadingId, TolerantMap }
+
+data Anchor { id: EntryId, key: List<F64> }
+data Row { id: ReadingId, key: List<F64>, value: Int, entry: EntryId }
+
+// Both lists are oldest first.
+type Model {
+  tolerance: List<F64>,
+  anchors: List<Anchor> = [],
+  rows: List<Row> = [],
+  anchors_made: Int = 0,
+  rows_made: Int = 0,
+}
+
+fn is_within(tolerance: [F64], a: [F64], b: [F64]) -> Bool {
+  every axis, limit in tolerance { a[axis].is_near(b[axis], limit) }
+}
+
+fn Model.distance(self, a: [F64], b: [F64]) -> F64 {
+  shares = List.filled_by(a.size, axis => {
+    if a[axis] == b[axis] { 0.0 } else { (a[axis] - b[axis]).abs() / @tolerance[axis] }
+  })
+
+  shares.max() else panic("a key has a component")
+}
+
+fn Model.eligible(self, key: [F64]) -> List<EntryId> {
+  @anchors
+    .filter(anchor => is_within(@tolerance, anchor.key, key))
+    .sorted_by(anchor => @distance(anchor.key, key))
+    .map(anchor => anchor.id)
+}
+
+fn Model.place(edit self, id: ReadingId, key: [F64], value: Int) -> Placement {
+  eligible = @eligible(key)
+  entry = eligible.first() else EntryId(@anchors_made)
+  if eligible.is_empty() {
+    @anchors.push(Anchor { id: entry, key })
+    @anchors_made += 1
+  }
+
+  @rows.push(Row { id, key, value, entry })
+  outcome: Outcome = match eligible.size {
+    0 => :created
+    1 => :joined
+    else => :ambiguous(eligible)
+  }
+
+  Placement { reading: id, entry, outcome }
+}
+
+// The map and the model, which take each step together.
+type Pair { map: TolerantMap<Int>, model: Model }
+
+fn Pair.new(tolerance: [F64]) -> Pair {
+  Pair { map: TolerantMap<Int>.new(tolerance), model: Model { tolerance } }
+}
+
+fn Pair.insert(edit self, key: [F64]) {
+  if key.any(x => x.is_nan() or x.abs() == F64.infinity()) {
+    expect @map.insert(key, 0) fails :not_finite(_)
+    return
+  }
+
+  expect @map.eligible(key) == @model.eligible(key)
+  expect @map.find(key) == @model.eligible(key).first()
+  value = 7 * @model.rows_made
+  expect @map.insert(key, value) == @model.place(ReadingId(@model.rows_made), key, value)
+  @model.rows_made += 1
+}
+
+fn Pair.withdraw(edit self, id: ReadingId) {
+  withdrawn = @map.withdraw(id)
+  row = @model.rows.first_where(row => row.id == id)
+  expect withdrawn.map(r => Row { id, key: r.key, value: r.value, entry: r.entry }) == row
+  entry = row?.entry else return
+  @model.rows.retain(other => other.id != id)
+  if not @model.rows.any(other => other.entry == entry) {
+    @model.anchors.retain(anchor => anchor.id != entry)
+  }
+}
+
+fn Pair.regroup(edit self, tolerance: [F64]) {
+  rows = replace(edit @model.rows, [])
+  @model.anchors.clear()
+  @model.tolerance = tolerance
+  expect @map.regroup(tolerance) == rows.map(row => @model.place(row.id, row.key, row.value))
+}
+
+fn Pair.expect_same_contents(self) {
+  expect @map.tolerance() == @model.tolerance
+  expect @map.entry_count() == @model.anchors.size and @map.reading_count() == @model.rows.size
+  expect @map.entry_ids() == @model.anchors.map(anchor => anchor.id)
+  expect @map.reading_ids() == @model.rows.map(row => row.id)
+  for anchor in @model.anchors {
+    rows = @model.rows.filter(row => row.entry == anchor.id)
+    entry = @map.entry(anchor.id) else panic("a listed entry is missing")
+    expect entry.representative == anchor.key and entry.readings() == rows.map(row => row.id)
+    expect @map.readings_of(anchor.id).map(r => (copy r.key, r.value, r.entry))
+      == rows.map(row => (copy row.key, row.value, row.entry))
+  }
+}
+
+// Checks the spec's rules on the map alone, in case the model shares a mistake with it.
+fn expect_rules(map: TolerantMap<Int>) {
+  var listed = List<ReadingId>(), earlier = List<List<F64>>()
+  for id in map.entry_ids() {
+    entry = map.entry(id) else panic("a listed entry is missing")
+    expect entry.size() > 0
+    expect map.readings_of(id).all(r => is_within(map.tolerance(), r.key, entry.representative))
+    expect not earlier.any(other => is_within(map.tolerance(), other, entry.representative))
+    earlier.push(entry.representative)
+    listed.append(entry.readings())
+  }
+
+  expect listed.sorted() == map.reading_ids()
+}
+
+// Quarters are exact and few, so gaps often tie, or equal the tolerance.
+type Quarters = Int where -6 <= it <= 6
+type Step = insert(Quarters, Quarters) | withdraw(Quarters) | regroup(Quarters, Quarters)
+
+test "it agrees with the model on a small lattice" (steps: List<Step>) {
+  var pair = Pair.new([0.5, 1.0])
+  for step in steps {
+    match step {
+      :insert(x, y) => pair.insert([F64(x) / 4.0, F64(y) / 4.0])
+      :withdraw(age) => pair.withdraw(ReadingId(pair.model.rows_made - age.abs()))
+      :regroup(x, y) => pair.regroup([F64(x.abs()) / 4.0, F64(y.abs()) / 4.0])
+    }
+
+    pair.expect_same_contents()
+    expect_rules(pair.map)
+  }
+}
+
+test "it agrees with the model on any floats" (limits: [F64; 2], keys: List<[F64; 2]>) {
+  if limits.any(limit => not limit.is_finite()) {
+    expect TolerantMap<Int>.new(limits.map(limit => limit.abs())) fails :not_finite(_)
+    return
+  }
+
+  var pair = Pair.new(limits.map(limit => limit.abs()))
+  for key in keys { pair.insert(key) }
+  pair.expect_same_contents()
+  expect_rules(pair.map)
+}
+
+// Generated lists are short, so these runs are the ones with many entries. Tenths aren't exact, so
+// rounding decides the gaps that are near the tolerance.
+test "it agrees with the model over a long run" {
+  components = each(1, 2, 5)
+  scale = each(5e-323, 1.0, 1e307)
+  var rng = random.new(components)
+  var pair = Pair.new(List.filled(components, 0.3 * scale))
+  reach = [170, 20, 5][components / 2]
+  for round in 0..4 {
+    for _ in 0..250 {
+      tenths = List.filled_by(components, _ => rng.below(2 * reach + 1) - reach)
+      pair.insert(tenths.map(n => F64(n) * 0.1 * scale))
+      if rng.below(2) == 0 { pair.withdraw(ReadingId(rng.below(pair.model.rows_made))) }
+    }
+
+    pair.expect_same_contents()
+    expect_rules(pair.map)
+    pair.regroup(List.filled_by(components, axis => F64((round + axis) % 4) * 0.1 * scale))
+  }
+
+  for id in pair.map.reading_ids() { pair.withdraw(id) }
+  pair.expect_same_contents()
+}
