@@ -1,0 +1,77 @@
+import random
+
+fn tree_of(keys: [List<F64>], tolerance: Tolerance) -> Tree {
+  var tree = Tree.new()
+  for id, key in keys { tree.add(Point { id: EntryId(id), key }, tolerance) }
+  tree
+}
+
+fn Tree.ids_near(self, key: [F64], tolerance: Tolerance) -> List<EntryId> {
+  var found = List<EntryId>()
+  @search(key, tolerance, edit found)
+  found.sorted()
+}
+
+fn Tree.depth(self) -> Int {
+  if self is :branch(branch) { 1 + max(branch.low.depth(), branch.high.depth()) } else { 0 }
+}
+
+// Counts the leaves that a search looks in.
+fn Tree.leaves_near(self, key: [F64], tolerance: Tolerance) -> Int {
+  :branch(Branch { cut, low, high, .. }) = self else return 1
+  if key[cut.axis].is_near(cut.at, tolerance.limits[cut.axis]) {
+    return low.leaves_near(key, tolerance) + high.leaves_near(key, tolerance)
+  }
+
+  if cut.is_low(key) { low.leaves_near(key, tolerance) } else { high.leaves_near(key, tolerance) }
+}
+
+test "a search finds what a scan does, as points come and go" {
+  scale = each(5e-324, 0.1, 8e306)
+  tolerance = Tolerance.new([3.0 * scale, each(0.0, 1.0, 20.0) * scale])
+  var rng = random.new(1), tree = Tree.new(), kept = List<Point>()
+  for id in 0..800 {
+    key = List.filled_by(2, _ => F64(rng.below(41) - 20) * scale)
+    scanned = kept.filter(point => tolerance.covers(key, point.key)).map(point => point.id)
+    expect tree.ids_near(key, tolerance) == scanned
+
+    tree.add(Point { id: EntryId(id), key }, tolerance)
+    kept.push(Point { id: EntryId(id), key })
+    if rng.below(3) == 0 {
+      gone = kept.remove(rng.below(kept.size))
+      tree.remove(gone.id, gone.key, tolerance)
+    }
+  }
+
+  expect tree.depth() > 4
+  for point in kept { tree.remove(point.id, point.key, tolerance) }
+  expect tree == :leaf([])
+}
+
+test "keys that arrive in order make a shallow tree" {
+  step = each(1.0, -1.0)
+  tree = tree_of(List.filled_by(4096, i => [step * F64(i)]), Tolerance.new([0.5]))
+  expect tree.depth() <= 18
+}
+
+test "neighboring floats can be told apart" {
+  tolerance = Tolerance.new([0.0])
+  start = each(0.0, 1.0, 1.7e308).bits()
+  keys: List<List<F64>> = List.filled_by(100, i => [F64.from_bits(start + u64(i))])
+  tree = tree_of(keys, tolerance)
+  expect tree.depth() >= 3
+  for id, key in keys { expect tree.ids_near(key, tolerance) == [EntryId(id)] }
+}
+
+test "noise and outliers don't make a search go both ways" {
+  // The first component is flat but for a rare -9999, and the others are the bits of a counter.
+  var rng = random.new(2)
+  keys = List.filled_by(1024, i => List.filled_by(11, axis => {
+    level = if axis > 0 { (i >> (axis - 1)) & 1 } else if i % 50 == 0 { -9999 } else { 0 }
+    F64(level) + rng.float() * 1e-9
+  }))
+
+  tolerance = Tolerance.new(List.filled(11, 1e-6))
+  tree = tree_of(keys, tolerance)
+  expect keys.all(key => tree.leaves_near(key, tolerance) == 1)
+}
