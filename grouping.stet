@@ -1,5 +1,6 @@
 // Decides which entry each reading belongs to. It knows readings only by their ids.
 
+import ./kdtree { Point, Tree }
 import ./tolerance { Tolerance }
 
 // Ids count up from 0 and are never reused, so the smaller of two is the older.
@@ -30,20 +31,19 @@ pub type Grouping {
   pub readonly tolerance: Tolerance,
   pub readonly entries: Map<EntryId, Entry>,
   pub readonly next_id: EntryId,
+  // Has a copy of each representative.
+  tree: Tree,
 }
 
 pub fn Grouping.new(take tolerance: Tolerance, first_id: EntryId = 0) -> Grouping {
-  Grouping { tolerance, entries: Map(), next_id: first_id }
+  Grouping { tolerance, entries: Map(), next_id: first_id, tree: Tree.new() }
 }
 
 // Returns the entries whose representatives are within tolerance of a key, nearest first. Of two
 // that are equally near, the older comes first.
 pub fn Grouping.eligible(self, key: [F64]) -> List<EntryId> {
   var ids = List<EntryId>()
-  for id, entry in @entries {
-    if @tolerance.covers(key, entry.representative) { ids.push(id) }
-  }
-
+  @tree.search(key, @tolerance, edit ids)
   ids.sort_by(id => (@tolerance.distance(key, @entries[id].representative), id))
   ids
 }
@@ -60,12 +60,16 @@ pub fn Grouping.place(edit self, reading: ReadingId, key: [F64]) -> Placement {
   entry = @next_id
   @next_id += 1
   @entries[entry] = Entry { representative: key, members: Set.of([reading]) }
+  @tree.add(Point { id: entry, key }, @tolerance)
   Placement { reading, entry, outcome: :created }
 }
 
 // Takes a reading out of its entry, and removes the entry if that was its last.
 pub fn Grouping.remove(edit self, reading: ReadingId, from_entry: EntryId) {
-  edit members = @entries[from_entry].members
-  members.swap_remove(reading)
-  if members.is_empty() { @entries.swap_remove(from_entry) }
+  edit entry = @entries[from_entry]
+  entry.members.swap_remove(reading)
+  if entry.members.is_empty() {
+    @tree.remove(from_entry, entry.representative, @tolerance)
+    @entries.swap_remove(from_entry)
+  }
 }

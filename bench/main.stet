@@ -1,0 +1,67 @@
+// Times each operation on a million readings, in several shapes of data, and checks the counts.
+
+import random
+import tolerantmap { ReadingId, TolerantMap }
+
+const reading_count = 1_000_000
+
+table Shape | components: Size | tolerance: F64 | entries: Size {
+  // Every reading is the same, but for noise.
+  constant  | 1                | 1e-6           | 1
+  // Each reading is a step above the last, so a chain runs through them all.
+  ramp      | 1                | 1.5            | 500_000
+  // The vertices of a mesh, each of which is read eight times.
+  mesh      | 3                | 1e-6           | 125_000
+  // No two readings are close.
+  scattered | 3                | 1e-9           | 1_000_000
+  // Many components, each of which is 0 or 1.
+  switches  | 16               | 1e-6           | 65_536
+}
+
+fn key_for(shape: Shape, n: Int, edit rng: random.Rng) -> List<F64> {
+  List.filled_by(shape.components, axis => {
+    level = match shape {
+      :constant => 20.0
+      :ramp => F64(n)
+      :mesh => F64(n / 50.pow(axis) % 50)
+      :scattered => rng.float()
+      :switches => F64((n >> axis) & 1)
+    }
+
+    level + rng.float() * 1e-9
+  })
+}
+
+data WrongCount { found: Int, expected: Int }
+
+fn check_count(found: Int, expected: Int) {
+  if found != expected { fail WrongCount { found, expected } }
+}
+
+fn timed<E>(work: fn() fails E) -> Text fails E {
+  start = Clock.monotonic()
+  work()
+  "{(Clock.monotonic() - start).ms()} ms".pad_start(10)
+}
+
+fn run(shape: Shape) {
+  var rng = random.new(1)
+  keys = List.filled_by(reading_count, n => key_for(shape, n, edit rng))
+  tolerance = List.filled(shape.components, shape.tolerance)
+  var map = TolerantMap<Int>.new(tolerance)
+
+  insert = timed(() => for n, key in keys { _ = map.insert(key, n) })
+  check_count(map.entry_count(), shape.entries)
+  find = timed(() => check_count(keys.count(key => map.find(key) is not none), reading_count))
+  regroup = timed(() => check_count(map.regroup(tolerance).size, reading_count))
+  check_count(map.entry_count(), shape.entries)
+  withdraw = timed(() => for n in 0..reading_count { _ = map.withdraw(ReadingId(n)) })
+  check_count(map.entry_count() + map.reading_count(), 0)
+
+  Console.print("{shape.name.pad_end(10)}{insert}{find}{regroup}{withdraw}")
+}
+
+fn main() {
+  Console.print("              insert      find   regroup  withdraw")
+  for shape in Shape.all { run(shape) }
+}
