@@ -7,7 +7,7 @@ import ./grouping { EntryId }
 import ./tolerance { Tolerance }
 
 // These two only affect speed.
-const leaf_capacity = 12
+const leaf_capacity = 24
 const sample_size = 24
 
 pub data Point { id: EntryId, key: List<F64> }
