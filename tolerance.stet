@@ -34,8 +34,12 @@ ToleranceError is Shown {
 
 // The largest gap that's allowed in each component of a key.
 pub type Tolerance { pub readonly limits: List<F64> }
+  claim is_tolerance(@limits)
 
 pub fn Tolerance.new(limits: [F64]) -> Tolerance fails ToleranceError {
+  claim succeeds == is_tolerance(limits)
+  claim if succeeds { identical(result.limits, limits) }
+
   if limits.is_empty() { fail :empty }
   for axis, limit in limits {
     if not limit.is_finite() { fail :not_finite(axis) }
@@ -46,6 +50,8 @@ pub fn Tolerance.new(limits: [F64]) -> Tolerance fails ToleranceError {
 }
 
 pub fn Tolerance.check_key(self, key: [F64]) fails KeyError {
+  claim succeeds == is_key(@limits, key)
+
   if key.size != @limits.size {
     fail :wrong_size(Sizes { expected: @limits.size, found: key.size })
   }
@@ -56,6 +62,8 @@ pub fn Tolerance.check_key(self, key: [F64]) fails KeyError {
 // Whether two keys lie within tolerance of each other.
 pub fn Tolerance.covers(self, a: [F64], b: [F64]) -> Bool {
   require a.size == @limits.size, b.size == @limits.size
+
+  claim result == is_within(@limits, a, b)
 
   for axis, limit in @limits {
     if not (a[axis] - b[axis] <= limit and b[axis] - a[axis] <= limit) { return false }
@@ -69,6 +77,14 @@ pub fn Tolerance.covers(self, a: [F64], b: [F64]) -> Bool {
 pub fn Tolerance.distance(self, a: [F64], b: [F64]) -> F64 {
   require a.size == @limits.size, b.size == @limits.size
 
+  claim result >= 0.0
+  claim every axis, limit in @limits {
+    limit == 0.0 or not ((a[axis] - b[axis]).abs() / limit > result)
+  }
+
+  claim result == 0.0
+    or any axis, limit in @limits { limit != 0.0 and result == (a[axis] - b[axis]).abs() / limit }
+
   var largest = 0.0
   for axis, limit in @limits {
     // Such keys are equal wherever the limit is 0.
@@ -78,4 +94,20 @@ pub fn Tolerance.distance(self, a: [F64], b: [F64]) -> F64 {
   }
 
   largest
+}
+
+// The package's claims are written in terms of these definitions.
+
+pub spec fn is_tolerance(limits: [F64]) -> Bool {
+  limits.size > 0 and every limit in limits { limit.is_finite() and limit >= 0.0 }
+}
+
+pub spec fn is_key(limits: [F64], key: [F64]) -> Bool {
+  key.size == limits.size and every x in key { x.is_finite() }
+}
+
+pub spec fn is_within(limits: [F64], a: [F64], b: [F64]) -> Bool {
+  a.size == limits.size
+    and b.size == limits.size
+    and every axis, limit in limits { a[axis] - b[axis] <= limit and b[axis] - a[axis] <= limit }
 }
