@@ -1,7 +1,7 @@
 // Decides which entry each reading belongs to. It knows readings only by their ids.
 
 import ./kdtree { Point, Tree }
-import ./tolerance { Tolerance }
+import ./tolerance { Tolerance, is_key, is_within }
 
 // Ids count up from 0 and are never reused, so the smaller of two is the older.
 pub type EntryId = distinct Int
@@ -34,6 +34,13 @@ pub type Grouping {
   // Has a copy of each representative.
   tree: Tree,
 }
+  // The tree has each representative once, and nothing else.
+  claim @tree.is_ordered()
+  claim every point: Point {
+    @tree.points().count_of(point)
+      == Int(@entries.get(point.id) is some(entry) and identical(entry.representative, point.key))
+  }
+  claim every id, _ in @entries { id < @next_id }
 
 pub fn Grouping.new(take tolerance: Tolerance, first_id: EntryId = 0) -> Grouping {
   Grouping { tolerance, entries: Map(), next_id: first_id, tree: Tree.new() }

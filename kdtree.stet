@@ -4,7 +4,7 @@
 // numbers for floats of every size. A tree only has to compare and subtract.
 
 import ./grouping { EntryId }
-import ./tolerance { Tolerance }
+import ./tolerance { Tolerance, is_within }
 
 // These two only affect speed.
 const leaf_capacity = 24
@@ -23,10 +23,21 @@ type Cut { axis: Size, at: F64 }
 
 fn Cut.is_low(self, key: [F64]) -> Bool { key[@axis] < @at }
 
-pub fn Tree.new() -> Tree { :leaf([]) }
+pub fn Tree.new() -> Tree {
+  claim result.is_ordered() and result.points().is_empty()
+
+  :leaf([])
+}
 
 // Adds to `found` the id of each point that's within tolerance of a key.
 pub fn Tree.search(self, key: [F64], tolerance: Tolerance, edit found: List<EntryId>) {
+  proved require @is_ordered()
+
+  claim found
+    == old found + @points()
+      .filter(point => is_within(tolerance.limits, key, point.key))
+      .map(point => point.id)
+
   match self {
     :leaf(points) => for point in points {
       if tolerance.covers(key, point.key) { found.push(point.id) }
@@ -35,13 +46,46 @@ pub fn Tree.search(self, key: [F64], tolerance: Tolerance, edit found: List<Entr
       // These subtract just as `covers` does. Comparing the cut with `x + limit` would round
       // another way, and could miss a point.
       (x, limit) = (key[cut.axis], tolerance.limits[cut.axis])
-      if x - cut.at <= limit { low.search(key, tolerance, edit found) }
-      if cut.at - x <= limit { high.search(key, tolerance, edit found) }
+      (is_far_above, is_far_below) = (x - cut.at > limit, cut.at - x > limit)
+      prove every point in low.points() { cut.has_below(point.key) } by {
+        count_of_identical(low.points(), point)
+      }
+
+      prove every point in high.points() { not cut.has_below(point.key) } by {
+        count_of_identical(high.points(), point)
+      }
+
+      prove if is_far_above {
+        every point in low.points() { not is_within(tolerance.limits, key, point.key) }
+      }
+
+      prove if is_far_below {
+        every point in high.points() { not is_within(tolerance.limits, key, point.key) }
+      }
+
+      prove if is_far_above {
+        low.points().filter(point => is_within(tolerance.limits, key, point.key)).is_empty()
+      }
+
+      prove if is_far_below {
+        high.points().filter(point => is_within(tolerance.limits, key, point.key)).is_empty()
+      }
+
+      if not is_far_above { low.search(key, tolerance, edit found) }
+      if not is_far_below { high.search(key, tolerance, edit found) }
     }
   }
 }
 
 pub fn Tree.add(edit self, take point: Point, tolerance: Tolerance) {
+  proved require @is_ordered()
+
+  claim @is_ordered()
+  claim every other: Point {
+    @points().count_of(other)
+      == (old self).points().count_of(other) + Int(identical(other, old point))
+  }
+
   match edit self {
     :leaf(points) => points.push(point)
     :branch(branch) => {
@@ -59,6 +103,19 @@ pub fn Tree.add(edit self, take point: Point, tolerance: Tolerance) {
 
 // Removes the point that was added with this id and key.
 pub fn Tree.remove(edit self, id: EntryId, key: [F64], tolerance: Tolerance) {
+  proved require @is_ordered()
+
+  claim @is_ordered()
+  claim every other: Point {
+    if other.id != id {
+      @points().count_of(other) == (old self).points().count_of(other)
+    } else if identical(other.key, key) {
+      @points().count_of(other) == 0
+    } else {
+      @points().count_of(other) <= (old self).points().count_of(other)
+    }
+  }
+
   match edit self {
     :leaf(points) => points.retain(point => point.id != id)
     :branch(branch) => {
@@ -75,6 +132,11 @@ pub fn Tree.remove(edit self, id: EntryId, key: [F64], tolerance: Tolerance) {
 }
 
 fn Tree.rebuild_if_due(edit self, tolerance: Tolerance) {
+  claim if (old self).is_ordered() { @is_ordered() }
+  claim every point: Point {
+    @points().count_of(point) == (old self).points().count_of(point)
+  }
+
   is_due = match self {
     :leaf(points) => points.size > leaf_capacity
     :branch(branch) => branch.edits_left <= 0
@@ -87,6 +149,8 @@ fn Tree.rebuild_if_due(edit self, tolerance: Tolerance) {
 }
 
 fn dismantle(take tree: Tree, edit into: List<Point>) {
+  claim identical(into, old into + (old tree).points())
+
   match take tree {
     :leaf(points) => into.append(points)
     :branch(Branch { low, high, .. }) => {
@@ -97,14 +161,36 @@ fn dismantle(take tree: Tree, edit into: List<Point>) {
 }
 
 fn build(take points: List<Point>, tolerance: Tolerance) -> Tree {
+  decreases points.size
+
+  claim terminates
+  claim result.is_ordered()
+  claim every point: Point {
+    result.points().count_of(point) == (old points).count_of(point)
+  }
+
   size = points.size
   if size <= leaf_capacity { return :leaf(points) }
   cut = choose_cut(points, tolerance) else return :leaf(points)
   var low = List<Point>(), high = List<Point>()
-  for point in take points {
+  for at, point in take points {
+    invariant low.size == (old points)[..at].count(other => cut.has_below(other.key))
+      and low.size + high.size == at
+    invariant every other: Point {
+      low.count_of(other) + high.count_of(other) == (old points)[..at].count_of(other)
+        and if cut.has_below(other.key) {
+          high.count_of(other) == 0
+        } else {
+          low.count_of(other) == 0
+        }
+    }
+
     if cut.is_low(point.key) { low.push(point) } else { high.push(point) }
   }
 
+  prove 0 < low.size < size
+
+  // allow(deep-input): a cut divides an evenly spaced sample, so each side gets a share of the points.
   :branch(Branch {
     cut,
     low: build(low, tolerance),
@@ -118,19 +204,22 @@ fn build(take points: List<Point>, tolerance: Tolerance) -> Tree {
 // A good cut is near the middle, and lies in a gap that's wide for its tolerance, so that few
 // searches go both ways. The plain median would often fall among values that differ only by noise.
 fn choose_cut(points: [Point], tolerance: Tolerance) -> Cut? {
-  count = min(points.size, sample_size)
-  var best: Cut? = none, best_score = -1.0, values = List<F64>()
+  claim if result is some(cut) { cut.divides(points) }
+
+  var best: Cut? = none, best_score = -1.0
   for axis, limit in tolerance.limits {
-    values.clear()
-    for i in 0..count { values.push(points[i * points.size / count].key[axis]) }
-    values.sort()
-    for i in 1..count {
+    invariant if best is some(cut) { cut.divides(points) }
+
+    values = sorted_sample(points, axis)
+    for i in 1..values.size {
+      invariant if best is some(cut) { cut.divides(points) }
+
       (below, above) = (values[i - 1], values[i])
-      if below == above { continue }
+      if not (below < above) { continue }
 
       // A gap of twice the limit is as good as any, and every gap is that wide if the limit is 0.
       width = if above - below >= 2.0 * limit { 2.0 } else { (above - below) / limit }
-      score = width * F64(min(i, count - i))
+      score = width * F64(min(i, values.size - i))
       if score > best_score {
         (best, best_score) = (Cut { axis, at: between(below, above) }, score)
       }
@@ -140,8 +229,48 @@ fn choose_cut(points: [Point], tolerance: Tolerance) -> Cut? {
   best
 }
 
+// Returns one component of some evenly spaced points, in ascending order.
+fn sorted_sample(points: [Point], axis: Size) -> List<F64> {
+  claim every x in result {
+    any point in points { axis < point.key.size and identical(point.key[axis], x) }
+  }
+
+  count = min(points.size, sample_size)
+  var values = List.filled_by(count, i => points[i * points.size / count].key[axis])
+  values.sort()
+  values
+}
+
 // Returns a number that's greater than `below` and at most `above`, and halfway if there's room.
 fn between(below: F64, above: F64) -> F64 {
+  claim if below < above { below < result <= above }
+
   middle = below / 2.0 + above / 2.0
   if below < middle <= above { middle } else { above }
+}
+
+pub spec fn Tree.points(self) -> [Point] {
+  match self {
+    :leaf(points) => points
+    :branch(branch) => branch.low.points() + branch.high.points()
+  }
+}
+
+// Whether every point is on the right side of each cut above it.
+pub spec fn Tree.is_ordered(self) -> Bool {
+  :branch(Branch { cut, low, high, .. }) = self else return true
+  low.is_ordered() and high.is_ordered() and every point: Point {
+    if cut.has_below(point.key) {
+      high.points().count_of(point) == 0
+    } else {
+      low.points().count_of(point) == 0
+    }
+  }
+}
+
+spec fn Cut.has_below(self, key: [F64]) -> Bool { @axis < key.size and key[@axis] < @at }
+
+spec fn Cut.divides(self, points: [Point]) -> Bool {
+  (any point in points { @has_below(point.key) })
+    and any point in points { not @has_below(point.key) }
 }
