@@ -40,23 +40,62 @@ pub type Grouping {
     @tree.points().count_of(point)
       == Int(@entries.get(point.id) is some(entry) and identical(entry.representative, point.key))
   }
-  claim every id, _ in @entries { id < @next_id }
+  claim every id, entry in @entries { id < @next_id and not entry.members.is_empty() }
+  // No two representatives lie within tolerance of each other.
+  claim every id, entry in @entries {
+    every other: EntryId { other == id or not @is_eligible(other, entry.representative) }
+  }
 
 pub fn Grouping.new(take tolerance: Tolerance, first_id: EntryId = 0) -> Grouping {
+  claim identical(result.tolerance, old tolerance) and result.next_id == first_id
+  claim result.entries.is_empty()
+
   Grouping { tolerance, entries: Map(), next_id: first_id, tree: Tree.new() }
 }
 
 // Returns the entries whose representatives are within tolerance of a key, nearest first. Of two
 // that are equally near, the older comes first.
 pub fn Grouping.eligible(self, key: [F64]) -> List<EntryId> {
+  claim @is_ranking(result, key)
+
   var ids = List<EntryId>()
   @tree.search(key, @tolerance, edit ids)
+  prove every id: EntryId { ids.count_of(id) == Int(@is_eligible(id, key)) } by {
+    found_once(self, key, id)
+  }
+
+  prove every id in ids { @is_eligible(id, key) } by { count_of_positive(ids, id) }
   ids.sort_by(id => (@tolerance.distance(key, @entries[id].representative), id))
+  prove every id: EntryId { ids.count_of(id) == Int(@is_eligible(id, key)) }
+  prove every id in ids { @is_eligible(id, key) }
+  prove every j in 0..ids.size {
+    every i in 0..j { ids[i] != ids[j] }
+  }
+
   ids
 }
 
 // Puts a new reading in the nearest eligible entry, or else in a new one.
 pub fn Grouping.place(edit self, reading: ReadingId, key: [F64]) -> Placement {
+  proved require is_key(@tolerance.limits, key)
+
+  claim result.reading == reading and (old self).calls_for(result, key)
+  claim @is_eligible(result.entry, key)
+  claim if result.outcome is :created { identical(@representative(result.entry), some(key)) }
+  claim every id: EntryId {
+    (id == result.entry and result.outcome is :created)
+      or identical(@representative(id), (old self).representative(id))
+  }
+
+  claim every id: EntryId {
+    every member: ReadingId {
+      @holds(id, member)
+        == ((old self).holds(id, member) or (id == result.entry and member == reading))
+    }
+  }
+
+  claim identical(@tolerance, old @tolerance) and @next_id >= old @next_id
+
   eligible = @eligible(key)
   if eligible.first() is some(nearest) {
     @entries[nearest].members.add(reading)
@@ -73,10 +112,98 @@ pub fn Grouping.place(edit self, reading: ReadingId, key: [F64]) -> Placement {
 
 // Takes a reading out of its entry, and removes the entry if that was its last.
 pub fn Grouping.remove(edit self, reading: ReadingId, from_entry: EntryId) {
+  proved require @holds(from_entry, reading)
+
+  claim every id: EntryId {
+    every member: ReadingId {
+      @holds(id, member)
+        == ((old self).holds(id, member) and not (id == from_entry and member == reading))
+    }
+  }
+
+  claim every id, _ in @entries {
+    identical(@representative(id), (old self).representative(id))
+  }
+
+  claim identical(@tolerance, old @tolerance) and @next_id == old @next_id
+
   edit entry = @entries[from_entry]
   entry.members.swap_remove(reading)
   if entry.members.is_empty() {
     @tree.remove(from_entry, entry.representative, @tolerance)
     @entries.swap_remove(from_entry)
+  }
+}
+
+// The package's claims are written in terms of these definitions.
+
+pub spec fn Grouping.representative(self, id: EntryId) -> [F64]? {
+  if @entries.get(id) is some(entry) { some(entry.representative) } else { none }
+}
+
+pub spec fn Grouping.holds(self, id: EntryId, reading: ReadingId) -> Bool {
+  @entries.get(id) is some(entry) and entry.members.has(reading)
+}
+
+// Whether there's such an entry, and its representative is within tolerance of a key.
+pub spec fn Grouping.is_eligible(self, id: EntryId, key: [F64]) -> Bool {
+  @entries.get(id) is some(entry) and is_within(@tolerance.limits, key, entry.representative)
+}
+
+// Whether two entries are both eligible, and the first is nearer, or else as near and older.
+pub spec fn Grouping.beats(self, a: EntryId, b: EntryId, key: [F64]) -> Bool {
+  if not @is_eligible(a, key) or not @is_eligible(b, key) { return false }
+  to_a = @tolerance.distance(key, @entries[a].representative)
+  to_b = @tolerance.distance(key, @entries[b].representative)
+  to_a < to_b or (to_a == to_b and a < b)
+}
+
+// Whether a list has each eligible entry once, and no other, with the best first.
+pub spec fn Grouping.is_ranking(self, ids: [EntryId], key: [F64]) -> Bool {
+  (every id: EntryId { ids.count_of(id) == Int(@is_eligible(id, key)) })
+    and every j in 0..ids.size {
+      every i in 0..j { @beats(ids[i], ids[j], key) }
+    }
+}
+
+// Whether the spec calls for this placement of a key.
+pub spec fn Grouping.calls_for(self, placement: Placement, key: [F64]) -> Bool {
+  match placement.outcome {
+    :created => placement.entry == @next_id and every id: EntryId { not @is_eligible(id, key) }
+    :joined => every id: EntryId { @is_eligible(id, key) == (id == placement.entry) }
+    :ambiguous(ids) => ids.size > 1 and ids[0] == placement.entry and @is_ranking(ids, key)
+  }
+}
+
+proof fn found_once(grouping: Grouping, key: [F64], id: EntryId) {
+  spec points = grouping.tree.points()
+  spec limits = grouping.tolerance.limits
+
+  claim points
+      .filter(point => is_within(limits, key, point.key))
+      .map(point => point.id)
+      .count_of(id)
+    == Int(grouping.is_eligible(id, key))
+
+  prove every point in points {
+    grouping.entries.get(point.id) is some(entry) and identical(entry.representative, point.key)
+  } by {
+    count_of_identical(points, point)
+  }
+
+  prove points
+      .filter(point => is_within(limits, key, point.key))
+      .map(point => point.id)
+      .count_of(id)
+    == points.count(point => point.id == id and is_within(limits, key, point.key))
+  if grouping.is_eligible(id, key) {
+    own = Point { id, key: grouping.entries[id].representative }
+    prove points.count_of(own) == 1
+    prove every point in points {
+      (point.id == id and is_within(limits, key, point.key)) == identical(point, own)
+    }
+
+    prove points.count(point => point.id == id and is_within(limits, key, point.key))
+      == points.count_of(own)
   }
 }

@@ -7,7 +7,7 @@
 pub module
 
 import ./grouping { Grouping }
-import ./tolerance { Tolerance }
+import ./tolerance { Tolerance, is_key, is_tolerance, is_within }
 
 pub type EntryId = grouping.EntryId
 pub type ReadingId = grouping.ReadingId
@@ -26,6 +26,18 @@ pub type TolerantMap<V: Owned> {
   readings: Map<ReadingId, Reading<V>>,
   next_id: ReadingId,
 }
+  // Every reading has a finite key, which lies within tolerance of its representative.
+  claim every _, reading in @readings {
+    is_key(@grouping.tolerance.limits, reading.key)
+      and @grouping.is_eligible(reading.entry, reading.key)
+  }
+  // Each reading is in its own entry and in no other, and entries hold nothing else.
+  claim every entry: EntryId {
+    every id: ReadingId {
+      @grouping.holds(entry, id) == (@readings.get(id) is some(reading) and reading.entry == entry)
+    }
+  }
+  claim every id, _ in @readings { id < @next_id }
 
 // Makes an empty map. `tolerance` has the largest gap that's allowed in each component of a key,
 // where 0 asks for equal numbers.
@@ -62,7 +74,25 @@ pub fn TolerantMap.regroup(edit self, tolerance: [F64]) -> List<Placement> fails
 
   // The ids carry on, so that one from before can't find an unrelated entry.
   var regrouped = Grouping.new(checked, @grouping.next_id), placements = List<Placement>()
-  for id in @reading_ids() {
+  ids = @reading_ids()
+  for at, id in ids {
+    invariant identical(regrouped.tolerance.limits, tolerance)
+      and regrouped.next_id >= @grouping.next_id
+    invariant identical(@grouping, old @grouping) and @next_id == old @next_id
+    invariant have_same_contents(@readings, old @readings)
+    invariant every other, reading in @readings {
+      if ids[..at].has(other) { regrouped.is_eligible(reading.entry, reading.key) }
+    }
+
+    invariant every entry: EntryId {
+      every other: ReadingId {
+        regrouped.holds(entry, other)
+          == (ids[..at].has(other)
+            and @readings.get(other) is some(reading)
+            and reading.entry == entry)
+      }
+    }
+
     edit reading = @readings[id]
     placement = regrouped.place(id, reading.key)
     reading.entry = placement.entry
@@ -91,7 +121,14 @@ pub fn TolerantMap.reading(self, id: ReadingId) -> read Reading<V>? { @readings.
 pub fn TolerantMap.entry_ids(self) -> List<EntryId> { @grouping.entries.keys().sorted() }
 
 // Returns the id of every reading, oldest first.
-pub fn TolerantMap.reading_ids(self) -> List<ReadingId> { @readings.keys().sorted() }
+pub fn TolerantMap.reading_ids(self) -> List<ReadingId> {
+  claim every id: ReadingId { result.has(id) == @readings.has(id) }
+  claim every j in 0..result.size {
+    every i in 0..j { result[i] < result[j] }
+  }
+
+  @readings.keys().sorted()
+}
 
 // Returns an entry's readings, oldest first. The list is empty only if there's no such entry.
 pub fn TolerantMap.readings_of(self, id: EntryId) -> List<read Reading<V>> {
@@ -108,3 +145,17 @@ pub fn TolerantMap.entry_count(self) -> Size { @grouping.entries.size }
 pub fn TolerantMap.reading_count(self) -> Size { @readings.size }
 
 pub fn TolerantMap.tolerance(self) -> [F64] { @grouping.tolerance.limits }
+
+// Whether two maps have the same readings, whichever entries those are in.
+spec fn have_same_contents<V: Owned>(
+  a: Map<ReadingId, Reading<V>>,
+  b: Map<ReadingId, Reading<V>>,
+) -> Bool {
+  every id: ReadingId {
+    if a.get(id) is some(x) {
+      b.get(id) is some(y) and identical(x.key, y.key) and identical(x.value, y.value)
+    } else {
+      not b.has(id)
+    }
+  }
+}
