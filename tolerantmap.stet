@@ -42,12 +42,61 @@ pub type TolerantMap<V: Owned> {
 // Makes an empty map. `tolerance` has the largest gap that's allowed in each component of a key,
 // where 0 asks for equal numbers.
 pub fn TolerantMap.new(tolerance: [F64]) -> TolerantMap<V> fails ToleranceError {
+  claim succeeds == is_tolerance(tolerance)
+  claim if succeeds {
+    identical(result.tolerance(), tolerance)
+      and result.reading_count() == 0
+      and result.entry_count() == 0
+  }
+
   TolerantMap { grouping: Grouping.new(Tolerance.new(tolerance)), readings: Map(), next_id: 0 }
 }
 
 // Adds a reading to the entry whose representative is nearest, of those within tolerance. If there
 // is none, the key becomes the representative of a new entry.
 pub fn TolerantMap.insert(edit self, key: [F64], take value: V) -> Placement fails KeyError {
+  claim succeeds == is_key((old self).tolerance(), key)
+  claim if fails { identical(self, old self) }
+  claim if succeeds { (old @grouping).calls_for(result, key) }
+
+  // A reading never passes over a nearer representative, or an older one that's as near.
+  claim if succeeds {
+    every other: EntryId {
+      if other != result.entry and (old @grouping).is_eligible(other, key) {
+        (old @grouping).beats(result.entry, other, key)
+      }
+    }
+  }
+
+  // The reading is kept as it was given, under a new id, and the others are left alone.
+  claim if succeeds {
+    result.reading == old @next_id
+      and @next_id == old @next_id + 1
+      and @reading(result.reading) is some(kept)
+      and identical(kept.key, key)
+      and identical(kept.value, old value)
+      and kept.entry == result.entry
+  }
+
+  claim if succeeds {
+    every other: ReadingId {
+      other == result.reading or identical(@reading(other), (old self).reading(other))
+    }
+  }
+
+  // No representative moves, and a new one is the key itself.
+  claim if succeeds {
+    every id: EntryId {
+      if id == result.entry and result.outcome is :created {
+        identical(@grouping.representative(id), some(key))
+      } else {
+        identical(@grouping.representative(id), (old @grouping).representative(id))
+      }
+    }
+  }
+
+  claim identical(@tolerance(), (old self).tolerance())
+
   @grouping.tolerance.check_key(key)
   id = @next_id
   @next_id += 1
@@ -60,6 +109,18 @@ pub fn TolerantMap.insert(edit self, key: [F64], take value: V) -> Placement fai
 // stay where they are, and so does the representative, even if it came from this reading. An entry
 // goes with its last reading.
 pub fn TolerantMap.withdraw(edit self, id: ReadingId) -> Reading<V>? {
+  claim identical(result, (old @readings).get(id)) and @reading(id) is none
+  claim every other: ReadingId {
+    other == id or identical(@reading(other), (old self).reading(other))
+  }
+
+  // No representative moves.
+  claim every entry, _ in @grouping.entries {
+    identical(@grouping.representative(entry), (old @grouping).representative(entry))
+  }
+
+  claim identical(@tolerance(), (old self).tolerance())
+
   reading = try @readings.swap_remove(id)
   @grouping.remove(id, reading.entry)
   reading
@@ -68,6 +129,10 @@ pub fn TolerantMap.withdraw(edit self, id: ReadingId) -> Reading<V>? {
 // Dissolves every entry, and places the readings again under a new tolerance, oldest first. It
 // returns where each went, in that order. Readings keep their ids, and the entries get new ones.
 pub fn TolerantMap.regroup(edit self, tolerance: [F64]) -> List<Placement> fails ToleranceError {
+  claim succeeds == (is_tolerance(tolerance) and tolerance.size == (old self).tolerance().size)
+  claim if fails { identical(self, old self) } else { identical(@tolerance(), tolerance) }
+  claim have_same_contents(@readings, old @readings)
+
   checked = Tolerance.new(tolerance)
   expected = @tolerance().size
   if tolerance.size != expected { fail :wrong_size(Sizes { expected, found: tolerance.size }) }
@@ -104,11 +169,26 @@ pub fn TolerantMap.regroup(edit self, tolerance: [F64]) -> List<Placement> fails
 }
 
 // Returns the entry that a reading with this key would join, or none if it would begin a new one.
-pub fn TolerantMap.find(self, key: [F64]) -> EntryId? fails KeyError { @eligible(key).first() }
+pub fn TolerantMap.find(self, key: [F64]) -> EntryId? fails KeyError {
+  claim succeeds == is_key(@tolerance(), key)
+  claim if succeeds and result is some(id) { @grouping.is_eligible(id, key) }
+  claim if succeeds {
+    every other: EntryId {
+      if @grouping.is_eligible(other, key) {
+        result is some(id) and (id == other or @grouping.beats(id, other, key))
+      }
+    }
+  }
+
+  @eligible(key).first()
+}
 
 // Returns the entries whose representatives are within tolerance of a key, nearest first. Of two
 // that are equally near, the older comes first.
 pub fn TolerantMap.eligible(self, key: [F64]) -> List<EntryId> fails KeyError {
+  claim succeeds == is_key(@tolerance(), key)
+  claim if succeeds { @grouping.is_ranking(result, key) }
+
   @grouping.tolerance.check_key(key)
   @grouping.eligible(key)
 }
