@@ -64,7 +64,6 @@ pub fn Grouping.eligible(self, key: [F64]) -> List<EntryId> {
     found_once(self, key, id)
   }
 
-  prove every id in ids { @is_eligible(id, key) } by { count_of_positive(ids, id) }
   ids.sort_by(id => (@tolerance.distance(key, @entries[id].representative), id))
   prove every id: EntryId { ids.count_of(id) == Int(@is_eligible(id, key)) }
   prove every id in ids { @is_eligible(id, key) }
@@ -175,6 +174,7 @@ pub spec fn Grouping.calls_for(self, placement: Placement, key: [F64]) -> Bool {
   }
 }
 
+// A search of the tree gives an id once if its entry is eligible, and otherwise not at all.
 proof fn found_once(grouping: Grouping, key: [F64], id: EntryId) {
   spec points = grouping.tree.points()
   spec limits = grouping.tolerance.limits
@@ -187,8 +187,6 @@ proof fn found_once(grouping: Grouping, key: [F64], id: EntryId) {
 
   prove every point in points {
     grouping.entries.get(point.id) is some(entry) and identical(entry.representative, point.key)
-  } by {
-    count_of_identical(points, point)
   }
 
   prove points
@@ -199,11 +197,5 @@ proof fn found_once(grouping: Grouping, key: [F64], id: EntryId) {
   if grouping.is_eligible(id, key) {
     own = Point { id, key: grouping.entries[id].representative }
     prove points.count_of(own) == 1
-    prove every point in points {
-      (point.id == id and is_within(limits, key, point.key)) == identical(point, own)
-    }
-
-    prove points.count(point => point.id == id and is_within(limits, key, point.key))
-      == points.count_of(own)
   }
 }

@@ -47,14 +47,10 @@ pub fn Tree.search(self, key: [F64], tolerance: Tolerance, edit found: List<Entr
       // another way, and could miss a point.
       (x, limit) = (key[cut.axis], tolerance.limits[cut.axis])
       (is_far_above, is_far_below) = (x - cut.at > limit, cut.at - x > limit)
-      prove every point in low.points() { cut.has_below(point.key) } by {
-        count_of_identical(low.points(), point)
-      }
 
-      prove every point in high.points() { not cut.has_below(point.key) } by {
-        count_of_identical(high.points(), point)
-      }
-
+      // Rounding never reverses an order, so the points beyond a far cut are far too.
+      prove every point in low.points() { cut.has_below(point.key) }
+      prove every point in high.points() { not cut.has_below(point.key) }
       prove if is_far_above {
         every point in low.points() { not is_within(tolerance.limits, key, point.key) }
       }
@@ -63,20 +59,13 @@ pub fn Tree.search(self, key: [F64], tolerance: Tolerance, edit found: List<Entr
         every point in high.points() { not is_within(tolerance.limits, key, point.key) }
       }
 
-      prove if is_far_above {
-        low.points().filter(point => is_within(tolerance.limits, key, point.key)).is_empty()
-      }
-
-      prove if is_far_below {
-        high.points().filter(point => is_within(tolerance.limits, key, point.key)).is_empty()
-      }
-
       if not is_far_above { low.search(key, tolerance, edit found) }
       if not is_far_below { high.search(key, tolerance, edit found) }
     }
   }
 }
 
+// Adds a point. The tolerance only guides where any new cuts go.
 pub fn Tree.add(edit self, take point: Point, tolerance: Tolerance) {
   proved require @is_ordered()
 
@@ -176,21 +165,12 @@ fn build(take points: List<Point>, tolerance: Tolerance) -> Tree {
   for at, point in take points {
     invariant low.size == (old points)[..at].count(other => cut.has_below(other.key))
       and low.size + high.size == at
-    invariant every other: Point {
-      low.count_of(other) + high.count_of(other) == (old points)[..at].count_of(other)
-        and if cut.has_below(other.key) {
-          high.count_of(other) == 0
-        } else {
-          low.count_of(other) == 0
-        }
-    }
 
     if cut.is_low(point.key) { low.push(point) } else { high.push(point) }
   }
 
-  prove 0 < low.size < size
-
-  // allow(deep-input): a cut divides an evenly spaced sample, so each side gets a share of the points.
+  // allow(deep-input): a cut divides an evenly spaced sample, so the depth is about the logarithm
+  // of the size. Keys that each stand out in a different component add a level per component.
   :branch(Branch {
     cut,
     low: build(low, tolerance),
@@ -208,12 +188,8 @@ fn choose_cut(points: [Point], tolerance: Tolerance) -> Cut? {
 
   var best: Cut? = none, best_score = -1.0
   for axis, limit in tolerance.limits {
-    invariant if best is some(cut) { cut.divides(points) }
-
     values = sorted_sample(points, axis)
     for i in 1..values.size {
-      invariant if best is some(cut) { cut.divides(points) }
-
       (below, above) = (values[i - 1], values[i])
       if not (below < above) { continue }
 

@@ -7,7 +7,7 @@
 pub module
 
 import ./grouping { Grouping }
-import ./tolerance { Tolerance, is_key, is_tolerance, is_within }
+import ./tolerance { Tolerance, is_key, is_tolerance }
 
 pub type EntryId = grouping.EntryId
 pub type ReadingId = grouping.ReadingId
