@@ -14,8 +14,11 @@ pub data Point { id: EntryId, key: List<F64> }
 
 pub type Tree = leaf(List<Point>) | branch(Branch)
 
-// A branch is rebuilt once it has had as many edits as it was built with points. That keeps the
-// tree shallow even if keys arrive in order, and frees what removals have emptied.
+// A branch is rebuilt once it has had about as many edits as it was built with points. That keeps
+// the tree shallow even if keys arrive in order, and frees what removals have emptied.
+//
+// The count is rounded down to a power of two, and checked on the way down. So a chain of lopsided
+// branches falls due together and is rebuilt once, and not once for each of them.
 pub type Branch { cut: Cut, low: Tree, high: Tree, edits_left: Int }
 
 // Divides keys by one component.
@@ -75,6 +78,7 @@ pub fn Tree.add(edit self, take point: Point, tolerance: Tolerance) {
       == (old self).points().count_of(other) + Int(identical(other, old point))
   }
 
+  @rebuild_if_due(tolerance)
   match edit self {
     :leaf(points) => points.push(point)
     :branch(branch) => {
@@ -86,8 +90,6 @@ pub fn Tree.add(edit self, take point: Point, tolerance: Tolerance) {
       }
     }
   }
-
-  @rebuild_if_due(tolerance)
 }
 
 // Removes the point that was added with this id and key.
@@ -105,6 +107,7 @@ pub fn Tree.remove(edit self, id: EntryId, key: [F64], tolerance: Tolerance) {
     }
   }
 
+  @rebuild_if_due(tolerance)
   match edit self {
     :leaf(points) => points.retain(point => point.id != id)
     :branch(branch) => {
@@ -116,8 +119,6 @@ pub fn Tree.remove(edit self, id: EntryId, key: [F64], tolerance: Tolerance) {
       }
     }
   }
-
-  @rebuild_if_due(tolerance)
 }
 
 fn Tree.rebuild_if_due(edit self, tolerance: Tolerance) {
@@ -128,7 +129,7 @@ fn Tree.rebuild_if_due(edit self, tolerance: Tolerance) {
 
   is_due = match self {
     :leaf(points) => points.size > leaf_capacity
-    :branch(branch) => branch.edits_left <= 0
+    :branch(branch) => branch.edits_left <= 1
   }
 
   if not is_due { return }
@@ -175,7 +176,7 @@ fn build(take points: List<Point>, tolerance: Tolerance) -> Tree {
     cut,
     low: build(low, tolerance),
     high: build(high, tolerance),
-    edits_left: size,
+    edits_left: 1 << (size.bit_width() - 1),
   })
 }
 

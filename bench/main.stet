@@ -1,21 +1,22 @@
-// Times each operation on a million readings, in several shapes of data, and checks the counts.
+// Times each operation on up to a million readings, in several shapes of data, and checks the
+// counts.
 
 import random
 import tolerantmap { ReadingId, TolerantMap }
 
-const reading_count = 1_000_000
-
-table Shape | components: Size | tolerance: F64 | entries: Size {
+table Shape | readings: Size | components: Size | tolerance: F64 | entries: Size {
   // Every reading is the same, but for noise.
-  constant  | 1                | 1e-6           | 1
+  constant  | 1_000_000      | 1                | 1e-6           | 1
   // Each reading is a step above the last, so a chain runs through them all.
-  ramp      | 1                | 1.5            | 500_000
+  ramp      | 1_000_000      | 1                | 1.5            | 500_000
   // The vertices of a mesh, each of which is read eight times.
-  mesh      | 3                | 1e-6           | 125_000
+  mesh      | 1_000_000      | 3                | 1e-6           | 125_000
   // No two readings are close.
-  scattered | 3                | 1e-9           | 1_000_000
+  scattered | 1_000_000      | 3                | 1e-9           | 1_000_000
   // Many components, each of which is 0 or 1.
-  switches  | 16               | 1e-6           | 65_536
+  switches  | 1_000_000      | 16               | 1e-6           | 65_536
+  // Each reading stands out in a different component, so no cut can divide them evenly.
+  peaks     | 1_000          | 1_000            | 1e-6           | 1_000
 }
 
 fn key_for(shape: Shape, n: Int, edit rng: random.Rng) -> List<F64> {
@@ -26,6 +27,7 @@ fn key_for(shape: Shape, n: Int, edit rng: random.Rng) -> List<F64> {
       :mesh => F64(n / 50.pow(axis) % 50)
       :scattered => rng.float()
       :switches => F64((n >> axis) & 1)
+      :peaks => if axis == n { 1.0 } else { 0.0 }
     }
 
     level + rng.float() * 1e-9
@@ -46,16 +48,16 @@ fn timed<E>(work: fn() fails E) -> Text fails E {
 
 fn run(shape: Shape) {
   var rng = random.new(1)
-  keys = List.filled_by(reading_count, n => key_for(shape, n, edit rng))
+  keys = List.filled_by(shape.readings, n => key_for(shape, n, edit rng))
   tolerance = List.filled(shape.components, shape.tolerance)
   var map = TolerantMap<Int>.new(tolerance)
 
   insert = timed(() => for n, key in keys { _ = map.insert(key, n) })
   check_count(map.entry_count(), shape.entries)
-  find = timed(() => check_count(keys.count(key => map.find(key) is not none), reading_count))
-  regroup = timed(() => check_count(map.regroup(tolerance).size, reading_count))
+  find = timed(() => check_count(keys.count(key => map.find(key) is not none), shape.readings))
+  regroup = timed(() => check_count(map.regroup(tolerance).size, shape.readings))
   check_count(map.entry_count(), shape.entries)
-  withdraw = timed(() => for n in 0..reading_count { _ = map.withdraw(ReadingId(n)) })
+  withdraw = timed(() => for n in 0..shape.readings { _ = map.withdraw(ReadingId(n)) })
   check_count(map.entry_count() + map.reading_count(), 0)
 
   Console.print("{shape.name.pad_end(10)}{insert}{find}{regroup}{withdraw}")
