@@ -64,14 +64,22 @@ pub fn Grouping.eligible(self, key: [F64]) -> List<EntryId> {
     found_once(self, key, id)
   }
 
-  ids.sort_by(id => (@tolerance.distance(key, @entries[id].representative), id))
-  prove every id: EntryId { ids.count_of(id) == Int(@is_eligible(id, key)) }
   prove every id in ids { @is_eligible(id, key) }
-  prove every j in 0..ids.size {
-    every i in 0..j { ids[i] != ids[j] }
+  @sort_best_first(edit ids, key)
+  proof no_repeats(ids)
+  ids
+}
+
+fn Grouping.sort_best_first(self, edit ids: [EntryId], key: [F64]) {
+  proved require every id in ids { @is_eligible(id, key) }
+
+  claim every id: EntryId { ids.count_of(id) == (old ids).count_of(id) }
+  claim every j in 0..ids.size {
+    every i in 0..j { ids[i] == ids[j] or @beats(ids[i], ids[j], key) }
   }
 
-  ids
+  ids.sort_by(id => (@tolerance.distance(key, @entries[id].representative), id))
+  prove every id in ids { @is_eligible(id, key) }
 }
 
 // Puts a new reading in the nearest eligible entry, or else in a new one.
@@ -197,5 +205,17 @@ proof fn found_once(grouping: Grouping, key: [F64], id: EntryId) {
   if grouping.is_eligible(id, key) {
     own = Point { id, key: grouping.entries[id].representative }
     prove points.count_of(own) == 1
+  }
+}
+
+proof fn no_repeats(ids: [EntryId]) {
+  require every id: EntryId { ids.count_of(id) <= 1 }
+
+  claim every j in 0..ids.size {
+    every i in 0..j { ids[i] != ids[j] }
+  } by {
+    prove ids[..j].count_of(ids[j]) + ids[j..].count_of(ids[j]) == ids.count_of(ids[j])
+    prove ids[j..].count_of(ids[j]) > 0
+    prove not ids[..j].has(ids[j])
   }
 }

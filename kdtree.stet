@@ -78,17 +78,17 @@ pub fn Tree.add(edit self, take point: Point, tolerance: Tolerance) {
       == (old self).points().count_of(other) + Int(identical(other, old point))
   }
 
-  @rebuild_if_due(tolerance)
-  match edit self {
-    :leaf(points) => points.push(point)
-    :branch(branch) => {
-      branch.edits_left -= 1
-      if branch.cut.is_low(point.key) {
-        branch.low.add(point, tolerance)
-      } else {
-        branch.high.add(point, tolerance)
-      }
+  if edit self is :branch(branch) and branch.edits_left > 1 {
+    branch.edits_left -= 1
+    if branch.cut.is_low(point.key) {
+      branch.low.add(point, tolerance)
+    } else {
+      branch.high.add(point, tolerance)
     }
+  } else {
+    var points = replace(edit self, Tree.new()).into_points()
+    points.push(point)
+    self = build(points, tolerance)
   }
 }
 
@@ -107,46 +107,26 @@ pub fn Tree.remove(edit self, id: EntryId, key: [F64], tolerance: Tolerance) {
     }
   }
 
-  @rebuild_if_due(tolerance)
-  match edit self {
-    :leaf(points) => points.retain(point => point.id != id)
-    :branch(branch) => {
-      branch.edits_left -= 1
-      if branch.cut.is_low(key) {
-        branch.low.remove(id, key, tolerance)
-      } else {
-        branch.high.remove(id, key, tolerance)
-      }
+  if edit self is :branch(branch) and branch.edits_left > 1 {
+    branch.edits_left -= 1
+    if branch.cut.is_low(key) {
+      branch.low.remove(id, key, tolerance)
+    } else {
+      branch.high.remove(id, key, tolerance)
     }
+  } else {
+    var points = replace(edit self, Tree.new()).into_points()
+    points.retain(point => point.id != id)
+    self = build(points, tolerance)
   }
 }
 
-fn Tree.rebuild_if_due(edit self, tolerance: Tolerance) {
-  claim if (old self).is_ordered() { @is_ordered() }
-  claim every point: Point {
-    @points().count_of(point) == (old self).points().count_of(point)
-  }
+fn Tree.into_points(take self) -> List<Point> {
+  claim identical(result, (old self).points())
 
-  is_due = match self {
-    :leaf(points) => points.size > leaf_capacity
-    :branch(branch) => branch.edits_left <= 1
-  }
-
-  if not is_due { return }
-  var points = List<Point>()
-  dismantle(replace(edit self, Tree.new()), edit points)
-  self = build(points, tolerance)
-}
-
-fn dismantle(take tree: Tree, edit into: List<Point>) {
-  claim identical(into, old into + (old tree).points())
-
-  match take tree {
-    :leaf(points) => into.append(points)
-    :branch(Branch { low, high, .. }) => {
-      dismantle(low, edit into)
-      dismantle(high, edit into)
-    }
+  match take self {
+    :leaf(points) => points
+    :branch(Branch { low, high, .. }) => low.into_points() + high.into_points()
   }
 }
 
@@ -189,7 +169,8 @@ fn choose_cut(points: [Point], tolerance: Tolerance) -> Cut? {
 
   var best: Cut? = none, best_score = -1.0
   for axis, limit in tolerance.limits {
-    values = sorted_sample(points, axis)
+    var values = sample(points, axis)
+    values.sort()
     for i in 1..values.size {
       (below, above) = (values[i - 1], values[i])
       if not (below < above) { continue }
@@ -206,15 +187,15 @@ fn choose_cut(points: [Point], tolerance: Tolerance) -> Cut? {
   best
 }
 
-// Returns one component of some evenly spaced points, in ascending order.
-fn sorted_sample(points: [Point], axis: Size) -> List<F64> {
+// Returns one component of some evenly spaced points.
+fn sample(points: [Point], axis: Size) -> List<F64> {
   claim every x in result {
     any point in points { axis < point.key.size and identical(point.key[axis], x) }
   }
 
   count = min(points.size, sample_size)
-  var values = List.filled_by(count, i => points[i * points.size / count].key[axis])
-  values.sort()
+  var values = List<F64>()
+  for i in 0..count { values.push(points[i * points.size / count].key[axis]) }
   values
 }
 
