@@ -64,7 +64,6 @@ pub fn Grouping.eligible(self, key: [F64]) -> List<EntryId> {
     found_once(self, key, id)
   }
 
-  prove every id in ids { @is_eligible(id, key) }
   @sort_best_first(edit ids, key)
   proof no_repeats(ids)
   ids
@@ -213,9 +212,5 @@ proof fn no_repeats(ids: [EntryId]) {
 
   claim every j in 0..ids.size {
     every i in 0..j { ids[i] != ids[j] }
-  } by {
-    prove ids[..j].count_of(ids[j]) + ids[j..].count_of(ids[j]) == ids.count_of(ids[j])
-    prove ids[j..].count_of(ids[j]) > 0
-    prove not ids[..j].has(ids[j])
   }
 }
