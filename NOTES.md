@@ -12,3 +12,10 @@
 4. Each accepted reading belongs to exactly one entry, with the key and value that I gave it, until I withdraw it.
 5. A representative never moves, and a reading never changes entry, unless I regroup.
 6. A non-finite key is refused, and a refused call changes nothing.
+
+## Other rules
+- Ids count up from 0 and are never reused, so the id of a withdrawn reading or a dissolved entry finds nothing. An id means something only in the map that it came from.
+- Inserting the same key and value twice makes two readings.
+- A reading stays in its entry even if a nearer representative appears later, so `find` of its key may then give another entry.
+- Regrouping can't change the number of components, even in an empty map. Under the same tolerance it can still change the groups, since it forgets representatives whose readings were withdrawn.
+- 0.0 and -0.0 are equal as components, and each is kept as it was given.

@@ -1,3 +1,63 @@
 # tolerantmap
 
-A Stet package: a map for measured numeric keys, which treats nearby readings as one entry.
+A Stet package: a map for measured numeric keys, which treats nearby readings as one entry. You set a tolerance for each component of a key. A reading joins the nearest *representative* within tolerance, or becomes a new one. Representatives never move, so a chain of close values can't drift into one entry.
+
+Add it to your project with `stet add PATH lab/tolerantmap`, where PATH is this folder and `lab` is any scope that you like.
+
+```stet
+import lab/tolerantmap { TolerantMap }
+
+fn main() {
+  // A key is a temperature, give or take 0.5, and a pressure, give or take 2.
+  var map = TolerantMap<Text>.new([0.5, 2.0])
+  first = map.insert([20.0, 1013.0], "08:00")
+  _ = map.insert([20.75, 1013.0], "09:00")  // This is too warm, so it begins a second entry.
+
+  third = map.insert([20.25, 1014.0], "10:00")  // Both are in reach, and the first is nearer.
+  if third.outcome is :ambiguous(ids) { Console.print("{ids.size} entries were eligible") }
+  for reading in map.readings_of(first.entry) { Console.print("{reading.value} {reading.key}") }
+
+  _ = map.withdraw(third.reading)
+  _ = map.regroup([1.0, 2.0])
+  Console.print("{map.reading_count()} readings in {map.entry_count()} entry")
+}
+```
+```text
+2 entries were eligible
+08:00 [20, 1013]
+10:00 [20.25, 1014]
+2 readings in 1 entry
+```
+demo/main.stet is a longer example, which you can try with `stet run demo/main.stet`.
+
+| Call | What it does |
+|-|-|
+| `TolerantMap<V>.new(tolerance)` | Makes an empty map. A tolerance has one or more components, each finite and not negative. |
+| `insert(key, value)` | Adds a reading. Returns its id, its entry's id and an outcome: `:created`, `:joined`, or `:ambiguous(ids)` with every eligible entry, nearest first. |
+| `find(key)` | Returns the entry that the key would join, if any. |
+| `eligible(key)` | Returns every entry whose representative is within tolerance, nearest first. |
+| `withdraw(id)` | Takes a reading out and returns it. The representative stays until the entry's last reading goes. |
+| `regroup(tolerance)` | Places all the readings again, oldest first, and returns where each went, as `insert` does. Readings keep their ids, and entries get new ones. |
+| `reading(id)`, `readings_of(entry)` | Return one reading, or an entry's readings oldest first, each with its original `key`, its `value` and its `entry`. |
+| `entry(id)` | Returns an entry, with its `representative`, its `size()` and the ids of its `readings()`. |
+| `entry_ids()`, `reading_ids()` | Return the ids, oldest first. |
+| `entry_count()`, `reading_count()`, `tolerance()` | Describe the map. |
+
+A key that isn't finite, or has the wrong number of components, fails with a `KeyError`, and a bad tolerance fails with a `ToleranceError`.
+
+## Close and nearest
+- Two keys are **within tolerance** if no component differs by more than its tolerance. A tolerance of 0 asks for equal numbers.
+- Their **distance** is the largest of each component's gap divided by its tolerance, so components may have different units. Equal distances go to the older representative.
+- Both are worked out in F64, as `is_near` is. So 1.1 is not within 0.1 of 1.0, since those floats differ by 0.10000000000000009. Leave a little room if a gap may equal the tolerance.
+
+## What's proved
+- Every reading lies within tolerance of its representative, and no two representatives lie within tolerance of each other. That holds after any inserts, withdrawals and regroupings.
+- Each reading in the map belongs to exactly one entry, and no entry is empty.
+- An inserted reading joins the nearest representative within tolerance, or the older of two as near, and becomes a new one only if there's none. The outcome is `:ambiguous` exactly when several were eligible, and lists them all. `find` and `eligible` rank entries in the same way.
+- `insert` keeps the key and value as given, and `withdraw` hands them back. Neither moves a representative or changes another reading. `regroup` keeps every reading's id, key and value.
+- A key is refused exactly when it isn't finite or has the wrong size, and a refused key or tolerance changes nothing.
+
+The proofs are checked for maps whose values are Ints, and cover calls that return. That no call panics is only tested. So are the order in which `regroup` places readings, the list that it returns and its new ids, and what `readings_of`, `entry_ids` and an entry's `readings()` list. The tests compare the map with a slow model (tests/model.tests).
+
+## Speed
+Representatives are kept in a k-d tree that rebalances itself. In test/benchmark.stet, with a million readings of 1 to 16 components, an insert takes about 0.2 to 4 µs and a lookup up to about 1.5 µs. It's slower if many components each vary by only a few tolerances: about 20 µs an insert for 50,000 such keys of 64 components. Keys that each stand out in a different component are slower still, at about 3 ms for 1,000 of them.
