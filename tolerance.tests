@@ -19,6 +19,10 @@ test "a refusal says what's wrong" {
     == "the key has 1 component, not 2"
   expect "{KeyError.not_finite(1)}" == "component 1 of the key isn't finite"
   expect "{ToleranceError.negative(0)}" == "component 0 of the tolerance is negative"
+  expect "{ToleranceError.not_finite(2)}" == "component 2 of the tolerance isn't finite"
+  expect "{ToleranceError.empty}" == "the tolerance has no components"
+  expect "{ToleranceError.wrong_size(Sizes { expected: 1, found: 2 })}"
+    == "the tolerance has 2 components, not 1"
 }
 
 test "each component has its own limit, and a gap may equal it" {

@@ -114,10 +114,36 @@ test "regrouping takes the remaining readings oldest first, and forgets withdraw
   expect representatives(map) == [[0.5]]
 }
 
+// This can't be copied, so the test below only compiles if the map never copies a value.
+unique type Specimen { label: Text }
+
+test "a value that can't be copied is kept through regrouping, and handed back" {
+  var map = TolerantMap<Specimen>.new([0.25])
+  for n in 0..3 { _ = map.insert([F64(n)], Specimen { label: "jar {n}" }) }
+  expect map.withdraw(0)?.value.label == "jar 0"
+  _ = map.regroup([1.0])
+  expect map.readings_of(3).map(reading => copy reading.value.label) == ["jar 1", "jar 2"]
+  expect map.withdraw(2)?.value.label == "jar 2" and map.reading(1)?.value.label == "jar 1"
+}
+
+test "0.0 and -0.0 share an entry, and each keeps its sign" {
+  var map = map_of(0.0, [-0.0, 0.0])
+  _ = map.regroup([0.0])
+  expect representatives(map).map(key => key[0].bits()) == [F64(-0.0).bits()]
+  expect map.readings_of(1).map(reading => reading.key[0].bits()) == [F64(-0.0).bits(), 0]
+}
+
 test "a bad tolerance is refused, and changes nothing" {
   expect TolerantMap<Int>.new([-1.0]) fails :negative(0)
   var map = map_of(1.0, [0.0, 0.5])
   expect map.regroup([F64.nan()]) fails :not_finite(0)
   expect map.regroup([1.0, 1.0]) fails :wrong_size(Sizes { expected: 1, found: 2 })
   expect map == map_of(1.0, [0.0, 0.5])
+}
+
+test "an empty map can't change its number of components" {
+  var map = map_of(1.0, [])
+  expect map.regroup([1.0, 1.0]) fails :wrong_size(Sizes { expected: 1, found: 2 })
+  expect map.regroup([]) fails :empty
+  expect map.regroup([2.0]) == [] and map.tolerance() == [2.0]
 }

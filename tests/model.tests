@@ -4,7 +4,14 @@ import random
 import tolerantmap { EntryId, Outcome, Placement, ReadingId, TolerantMap }
 
 data Anchor { id: EntryId, key: List<F64> }
-data Row { id: ReadingId, key: List<F64>, value: Int, entry: EntryId }
+data Row { id: ReadingId, key: List<F64>, value: Value, entry: EntryId }
+
+// Has a plain part, and parts that own memory.
+data Value { number: Int, label: Text, notes: List<Text> }
+
+fn value_for(n: Int) -> Value {
+  Value { number: 7 * n, label: "reading {n} ".repeat(n % 5), notes: List.filled(n % 3, "{n}") }
+}
 
 // Both lists are oldest first.
 type Model {
@@ -34,7 +41,7 @@ fn Model.eligible(self, key: [F64]) -> List<EntryId> {
     .map(anchor => anchor.id)
 }
 
-fn Model.place(edit self, id: ReadingId, key: [F64], value: Int) -> Placement {
+fn Model.place(edit self, id: ReadingId, key: [F64], value: Value) -> Placement {
   eligible = @eligible(key)
   entry = eligible.first() else EntryId(@anchors_made)
   if eligible.is_empty() {
@@ -53,21 +60,21 @@ fn Model.place(edit self, id: ReadingId, key: [F64], value: Int) -> Placement {
 }
 
 // The map and the model, which take each step together.
-type Pair { map: TolerantMap<Int>, model: Model }
+type Pair { map: TolerantMap<Value>, model: Model }
 
 fn Pair.new(tolerance: [F64]) -> Pair {
-  Pair { map: TolerantMap<Int>.new(tolerance), model: Model { tolerance } }
+  Pair { map: TolerantMap<Value>.new(tolerance), model: Model { tolerance } }
 }
 
 fn Pair.insert(edit self, key: [F64]) {
   if key.any(x => x.is_nan() or x.abs() == F64.infinity()) {
-    expect @map.insert(key, 0) fails :not_finite(_)
+    expect @map.insert(key, value_for(1)) fails :not_finite(_)
     return
   }
 
   expect @map.eligible(key) == @model.eligible(key)
   expect @map.find(key) == @model.eligible(key).first()
-  value = 7 * @model.rows_made
+  value = value_for(@model.rows_made)
   expect @map.insert(key, value) == @model.place(ReadingId(@model.rows_made), key, value)
   @model.rows_made += 1
 }
@@ -99,13 +106,13 @@ fn Pair.expect_same_contents(self) {
     rows = @model.rows.filter(row => row.entry == anchor.id)
     entry = @map.entry(anchor.id) else panic("a listed entry is missing")
     expect entry.representative == anchor.key and entry.readings() == rows.map(row => row.id)
-    expect @map.readings_of(anchor.id).map(r => (copy r.key, r.value, r.entry))
-      == rows.map(row => (copy row.key, row.value, row.entry))
+    expect @map.readings_of(anchor.id).map(r => (copy r.key, copy r.value, r.entry))
+      == rows.map(row => (copy row.key, copy row.value, row.entry))
   }
 }
 
 // Checks the spec's rules on the map alone, in case the model shares a mistake with it.
-fn expect_rules(map: TolerantMap<Int>) {
+fn expect_rules(map: TolerantMap<Value>) {
   var listed = List<ReadingId>(), earlier = List<List<F64>>()
   for id in map.entry_ids() {
     entry = map.entry(id) else panic("a listed entry is missing")
@@ -139,12 +146,17 @@ test "it agrees with the model on a small lattice" (steps: List<Step>) {
 
 test "it agrees with the model on any floats" (limits: [F64; 2], keys: List<[F64; 2]>) {
   if limits.any(limit => not limit.is_finite()) {
-    expect TolerantMap<Int>.new(limits.map(limit => limit.abs())) fails :not_finite(_)
+    expect TolerantMap<Value>.new(limits.map(limit => limit.abs())) fails :not_finite(_)
     return
   }
 
   var pair = Pair.new(limits.map(limit => limit.abs()))
   for key in keys { pair.insert(key) }
+  pair.expect_same_contents()
+  expect_rules(pair.map)
+
+  pair.withdraw(0)
+  pair.regroup(limits.reversed().map(limit => limit.abs()))
   pair.expect_same_contents()
   expect_rules(pair.map)
 }
