@@ -1,6 +1,6 @@
 // Decides which entry each reading belongs to. It knows readings only by their ids.
 
-import ./kdtree { Point, Tree }
+import ./kdtree { Point, Tree, max_height }
 import ./tolerance { Tolerance, is_key, is_within }
 
 // Ids count up from 0 and are never reused, so the smaller of two is the older.
@@ -35,7 +35,7 @@ pub type Grouping {
   tree: Tree,
 }
   // The tree has each representative once, and nothing else.
-  claim @tree.is_ordered()
+  claim @tree.is_ordered() and @tree.height() <= max_height
   claim every point: Point {
     @tree.points().count_of(point)
       == Int(@entries.get(point.id) is some(entry) and identical(entry.representative, point.key))

@@ -10,6 +10,15 @@ import ./tolerance { Tolerance, is_within }
 const leaf_capacity = 24
 const sample_size = 24
 
+// A cut divides an evenly spaced sample, so a tree's height is usually about the logarithm of its
+// size. But keys that each stand out in a different component add a level each, and a few thousand
+// levels overflow Wasm's stack. So a leaf at this depth takes any number of points, which makes a
+// search slower and doesn't change what it finds.
+pub const max_height = 1024
+
+// How many levels of branches a subtree has room for.
+type Levels = Int where 0 <= it <= max_height
+
 pub data Point { id: EntryId, key: List<F64> }
 
 pub type Tree = leaf(List<Point>) | branch(Branch)
@@ -27,14 +36,21 @@ type Cut { axis: Size, at: F64 }
 fn Cut.is_low(self, key: [F64]) -> Bool { key[@axis] < @at }
 
 pub fn Tree.new() -> Tree {
-  claim result.is_ordered() and result.points().is_empty()
+  claim result.is_ordered() and result.points().is_empty() and result.height() == 0
 
   :leaf([])
 }
 
 // Adds to `found` the id of each point that's within tolerance of a key.
-pub fn Tree.search(self, key: [F64], tolerance: Tolerance, edit found: List<EntryId>) {
-  proved require @is_ordered()
+pub fn Tree.search(
+  self,
+  key: [F64],
+  tolerance: Tolerance,
+  edit found: List<EntryId>,
+  levels: Levels = max_height,
+) {
+  proved require @is_ordered() and @height() <= levels
+  decreases levels
 
   claim found
     == old found + @points()
@@ -62,17 +78,18 @@ pub fn Tree.search(self, key: [F64], tolerance: Tolerance, edit found: List<Entr
         every point in high.points() { not is_within(tolerance.limits, key, point.key) }
       }
 
-      if not is_far_above { low.search(key, tolerance, edit found) }
-      if not is_far_below { high.search(key, tolerance, edit found) }
+      if not is_far_above { low.search(key, tolerance, edit found, levels - 1) }
+      if not is_far_below { high.search(key, tolerance, edit found, levels - 1) }
     }
   }
 }
 
 // Adds a point. The tolerance only guides where any new cuts go.
-pub fn Tree.add(edit self, take point: Point, tolerance: Tolerance) {
-  proved require @is_ordered()
+pub fn Tree.add(edit self, take point: Point, tolerance: Tolerance, levels: Levels = max_height) {
+  proved require @is_ordered() and @height() <= levels
+  decreases levels
 
-  claim @is_ordered()
+  claim @is_ordered() and @height() <= levels
   claim every other: Point {
     @points().count_of(other)
       == (old self).points().count_of(other) + Int(identical(other, old point))
@@ -81,22 +98,29 @@ pub fn Tree.add(edit self, take point: Point, tolerance: Tolerance) {
   if edit self is :branch(branch) and branch.edits_left > 1 {
     branch.edits_left -= 1
     if branch.cut.is_low(point.key) {
-      branch.low.add(point, tolerance)
+      branch.low.add(point, tolerance, levels - 1)
     } else {
-      branch.high.add(point, tolerance)
+      branch.high.add(point, tolerance, levels - 1)
     }
   } else {
-    var points = replace(edit self, Tree.new()).into_points()
+    var points = replace(edit self, Tree.new()).into_points(levels)
     points.push(point)
-    self = build(points, tolerance)
+    self = build(points, tolerance, levels)
   }
 }
 
 // Removes the point that was added with this id and key.
-pub fn Tree.remove(edit self, id: EntryId, key: [F64], tolerance: Tolerance) {
-  proved require @is_ordered()
+pub fn Tree.remove(
+  edit self,
+  id: EntryId,
+  key: [F64],
+  tolerance: Tolerance,
+  levels: Levels = max_height,
+) {
+  proved require @is_ordered() and @height() <= levels
+  decreases levels
 
-  claim @is_ordered()
+  claim @is_ordered() and @height() <= levels
   claim every other: Point {
     if other.id != id {
       @points().count_of(other) == (old self).points().count_of(other)
@@ -110,37 +134,40 @@ pub fn Tree.remove(edit self, id: EntryId, key: [F64], tolerance: Tolerance) {
   if edit self is :branch(branch) and branch.edits_left > 1 {
     branch.edits_left -= 1
     if branch.cut.is_low(key) {
-      branch.low.remove(id, key, tolerance)
+      branch.low.remove(id, key, tolerance, levels - 1)
     } else {
-      branch.high.remove(id, key, tolerance)
+      branch.high.remove(id, key, tolerance, levels - 1)
     }
   } else {
-    var points = replace(edit self, Tree.new()).into_points()
+    var points = replace(edit self, Tree.new()).into_points(levels)
     points.retain(point => point.id != id)
-    self = build(points, tolerance)
+    self = build(points, tolerance, levels)
   }
 }
 
-fn Tree.into_points(take self) -> List<Point> {
+fn Tree.into_points(take self, levels: Levels) -> List<Point> {
+  proved require @height() <= levels
+  decreases levels
+
   claim identical(result, (old self).points())
 
   match take self {
     :leaf(points) => points
-    :branch(Branch { low, high, .. }) => low.into_points() + high.into_points()
+    :branch(Branch { low, high, .. }) => low.into_points(levels - 1) + high.into_points(levels - 1)
   }
 }
 
-fn build(take points: List<Point>, tolerance: Tolerance) -> Tree {
-  decreases points.size
+fn build(take points: List<Point>, tolerance: Tolerance, levels: Levels) -> Tree {
+  decreases levels
 
   claim terminates
-  claim result.is_ordered()
+  claim result.is_ordered() and result.height() <= levels
   claim every point: Point {
     result.points().count_of(point) == (old points).count_of(point)
   }
 
   size = points.size
-  if size <= leaf_capacity { return :leaf(points) }
+  if size <= leaf_capacity or levels == 0 { return :leaf(points) }
   cut = choose_cut(points, tolerance) else return :leaf(points)
   var low = List<Point>(), high = List<Point>()
   for at, point in take points {
@@ -150,12 +177,10 @@ fn build(take points: List<Point>, tolerance: Tolerance) -> Tree {
     if cut.is_low(point.key) { low.push(point) } else { high.push(point) }
   }
 
-  // allow(deep-input): a cut divides an evenly spaced sample, so the depth is about the logarithm
-  // of the size. Keys that each stand out in a different component add a level per component.
   :branch(Branch {
     cut,
-    low: build(low, tolerance),
-    high: build(high, tolerance),
+    low: build(low, tolerance, levels - 1),
+    high: build(high, tolerance, levels - 1),
     edits_left: 1 << (size.bit_width() - 1),
   })
 }
@@ -212,6 +237,13 @@ pub spec fn Tree.points(self) -> [Point] {
     :leaf(points) => points
     :branch(branch) => branch.low.points() + branch.high.points()
   }
+}
+
+// The most branches that lie above any leaf.
+pub spec fn Tree.height(self) -> Int {
+  claim result >= 0
+
+  if self is :branch(branch) { 1 + max(branch.low.height(), branch.high.height()) } else { 0 }
 }
 
 // Whether every point is on the right side of each cut above it.

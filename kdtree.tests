@@ -75,3 +75,31 @@ test "noise and outliers don't make a search go both ways" {
   tree = tree_of(keys, tolerance)
   expect keys.all(key => tree.leaves_near(key, tolerance) == 1)
 }
+
+test "a tree that has run out of levels still finds each point, and can lose them all" {
+  // Each key stands out in a different component, so a cut can only split off one of them.
+  levels: Levels = each(0, 1, 5)
+  tolerance = Tolerance.new(List.filled(60, 0.25))
+  keys = List.filled_by(60, i => List.filled_by(60, axis => if axis == i { 1.0 } else { 0.0 }))
+  var tree = Tree.new()
+  for id, key in keys { tree.add(Point { id: EntryId(id), key }, tolerance, levels) }
+  expect tree.depth() == levels
+  for id, key in keys {
+    expect tree.ids_near(key, tolerance) == [EntryId(id)]
+    tree.remove(EntryId(id), key, tolerance, levels)
+    expect tree.ids_near(key, tolerance) == [] and tree.depth() <= levels
+  }
+
+  expect tree == :leaf([])
+}
+
+test "no keys make a tree deeper than its limit" {
+  set_time_limit(120s)
+  size = max_height + 2 * leaf_capacity
+  tolerance = Tolerance.new(List.filled(size, 0.25))
+  keys = List.filled_by(size, i => List.filled_by(size, axis => if axis == i { 1.0 } else { 0.0 }))
+  points = List.filled_by(size, id => Point { id: EntryId(id), key: keys[id] })
+  tree = build(points, tolerance, max_height)
+  expect tree.depth() == max_height
+  for id, key in keys { expect tree.ids_near(key, tolerance) == [EntryId(id)] }
+}
