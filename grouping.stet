@@ -1,11 +1,8 @@
 // Decides which entry each reading belongs to. It knows readings only by their ids.
 
+import ./ids { EntryId, ReadingId }
 import ./kdtree { Point, Tree, max_height }
 import ./tolerance { Tolerance, is_key, is_within }
-
-// Ids count up from 0 and are never reused, so the smaller of two is the older.
-pub type EntryId = distinct Int
-pub type ReadingId = distinct Int
 
 // A fixed representative, and the readings that have joined it.
 pub type Entry { pub readonly representative: List<F64>, members: Set<ReadingId> }
@@ -36,11 +33,13 @@ pub type Grouping {
 }
   // The tree has each representative once, and nothing else.
   claim @tree.is_ordered() and @tree.height() <= max_height
+  claim @tree.has_components(@tolerance.limits.size)
   claim every point: Point {
     @tree.points().count_of(point)
       == Int(@entries.get(point.id) is some(entry) and identical(entry.representative, point.key))
   }
   claim every id, entry in @entries { id < @next_id and not entry.members.is_empty() }
+  claim every _, entry in @entries { is_key(@tolerance.limits, entry.representative) }
   // No two representatives lie within tolerance of each other.
   claim every id, entry in @entries {
     every other: EntryId { other == id or not @is_eligible(other, entry.representative) }
@@ -56,6 +55,8 @@ pub fn Grouping.new(take tolerance: Tolerance, first_id: EntryId = 0) -> Groupin
 // Returns the entries whose representatives are within tolerance of a key, nearest first. Of two
 // that are equally near, the older comes first.
 pub fn Grouping.eligible(self, key: [F64]) -> List<EntryId> {
+  proved require key.size == @tolerance.limits.size
+
   claim @is_ranking(result, key)
 
   var ids = List<EntryId>()
@@ -110,7 +111,7 @@ pub fn Grouping.place(edit self, reading: ReadingId, key: [F64]) -> Placement {
   }
 
   entry = @next_id
-  @next_id += 1
+  @next_id = EntryId(next_number(Int(entry)))
   @entries[entry] = Entry { representative: key, members: Set.of([reading]) }
   @tree.add(Point { id: entry, key }, @tolerance)
   Placement { reading, entry, outcome: :created }
@@ -140,6 +141,9 @@ pub fn Grouping.remove(edit self, reading: ReadingId, from_entry: EntryId) {
     @entries.swap_remove(from_entry)
   }
 }
+
+// At a billion ids a second, they'd last for 292 years.
+pub fn next_number(id: Int) -> Int { id.checked_add(1) else panic("the map has used up its ids") }
 
 // The package's claims are written in terms of these definitions.
 

@@ -3,7 +3,10 @@
 // A grid of cells would have to probe 2^n of them for a key with n components, and would need cell
 // numbers for floats of every size. A tree only has to compare and subtract.
 
-import ./grouping { EntryId }
+// This also proves that each recursion fits on the stack.
+must not panic
+
+import ./ids { EntryId }
 import ./tolerance { Tolerance, is_within }
 
 // These two only affect speed.
@@ -33,10 +36,15 @@ pub type Branch { cut: Cut, low: Tree, high: Tree, edits_left: Int }
 // Divides keys by one component.
 type Cut { axis: Size, at: F64 }
 
-fn Cut.is_low(self, key: [F64]) -> Bool { key[@axis] < @at }
+fn Cut.is_low(self, key: [F64]) -> Bool {
+  proved require @axis < key.size
+
+  key[@axis] < @at
+}
 
 pub fn Tree.new() -> Tree {
   claim result.is_ordered() and result.points().is_empty() and result.height() == 0
+  claim every size: Size { result.has_components(size) }
 
   :leaf([])
 }
@@ -50,6 +58,7 @@ pub fn Tree.search(
   levels: Levels = max_height,
 ) {
   proved require @is_ordered() and @height() <= levels
+  proved require @has_components(tolerance.limits.size) and key.size == tolerance.limits.size
   decreases levels
 
   claim found
@@ -87,9 +96,10 @@ pub fn Tree.search(
 // Adds a point. The tolerance only guides where any new cuts go.
 pub fn Tree.add(edit self, take point: Point, tolerance: Tolerance, levels: Levels = max_height) {
   proved require @is_ordered() and @height() <= levels
+  proved require @has_components(tolerance.limits.size) and point.key.size == tolerance.limits.size
   decreases levels
 
-  claim @is_ordered() and @height() <= levels
+  claim @is_ordered() and @height() <= levels and @has_components(tolerance.limits.size)
   claim every other: Point {
     @points().count_of(other)
       == (old self).points().count_of(other) + Int(identical(other, old point))
@@ -118,9 +128,10 @@ pub fn Tree.remove(
   levels: Levels = max_height,
 ) {
   proved require @is_ordered() and @height() <= levels
+  proved require @has_components(tolerance.limits.size) and key.size == tolerance.limits.size
   decreases levels
 
-  claim @is_ordered() and @height() <= levels
+  claim @is_ordered() and @height() <= levels and @has_components(tolerance.limits.size)
   claim every other: Point {
     if other.id != id {
       @points().count_of(other) == (old self).points().count_of(other)
@@ -158,10 +169,12 @@ fn Tree.into_points(take self, levels: Levels) -> List<Point> {
 }
 
 fn build(take points: List<Point>, tolerance: Tolerance, levels: Levels) -> Tree {
+  proved require every point in points { point.key.size == tolerance.limits.size }
   decreases levels
 
   claim terminates
   claim result.is_ordered() and result.height() <= levels
+  claim result.has_components(tolerance.limits.size)
   claim every point: Point {
     result.points().count_of(point) == (old points).count_of(point)
   }
@@ -169,14 +182,9 @@ fn build(take points: List<Point>, tolerance: Tolerance, levels: Levels) -> Tree
   size = points.size
   if size <= leaf_capacity or levels == 0 { return :leaf(points) }
   cut = choose_cut(points, tolerance) else return :leaf(points)
-  var low = List<Point>(), high = List<Point>()
-  for at, point in take points {
-    invariant low.size == (old points)[..at].count(other => cut.has_below(other.key))
-      and low.size + high.size == at
-
-    if cut.is_low(point.key) { low.push(point) } else { high.push(point) }
-  }
-
+  (low, high) = cut.split(points)
+  prove every point in low { (old points).count_of(point) > 0 }
+  prove every point in high { (old points).count_of(point) > 0 }
   :branch(Branch {
     cut,
     low: build(low, tolerance, levels - 1),
@@ -185,12 +193,34 @@ fn build(take points: List<Point>, tolerance: Tolerance, levels: Levels) -> Tree
   })
 }
 
+// Returns the points that are below the cut, and then the rest.
+fn Cut.split(self, take points: List<Point>) -> (List<Point>, List<Point>) {
+  proved require every point in points { @axis < point.key.size }
+
+  claim every point: Point {
+    if @has_below(point.key) {
+      result.0.count_of(point) == (old points).count_of(point) and result.1.count_of(point) == 0
+    } else {
+      result.1.count_of(point) == (old points).count_of(point) and result.0.count_of(point) == 0
+    }
+  }
+
+  var low = List<Point>(), high = List<Point>()
+  for point in take points {
+    if @is_low(point.key) { low.push(point) } else { high.push(point) }
+  }
+
+  (low, high)
+}
+
 // Picks a cut that has points on both sides, or returns none if a sample of them are all equal.
 //
 // A good cut is near the middle, and lies in a gap that's wide for its tolerance, so that few
 // searches go both ways. The plain median would often fall among values that differ only by noise.
 fn choose_cut(points: [Point], tolerance: Tolerance) -> Cut? {
-  claim if result is some(cut) { cut.divides(points) }
+  proved require every point in points { point.key.size == tolerance.limits.size }
+
+  claim if result is some(cut) { cut.axis < tolerance.limits.size and cut.divides(points) }
 
   var best: Cut? = none, best_score = -1.0
   for axis, limit in tolerance.limits {
@@ -214,6 +244,8 @@ fn choose_cut(points: [Point], tolerance: Tolerance) -> Cut? {
 
 // Returns one component of some evenly spaced points.
 fn sample(points: [Point], axis: Size) -> List<F64> {
+  proved require every point in points { axis < point.key.size }
+
   claim every x in result {
     any point in points { axis < point.key.size and identical(point.key[axis], x) }
   }
@@ -236,6 +268,20 @@ pub spec fn Tree.points(self) -> [Point] {
   match self {
     :leaf(points) => points
     :branch(branch) => branch.low.points() + branch.high.points()
+  }
+}
+
+// Whether every key has this many components, and every cut is across one of them.
+pub spec fn Tree.has_components(self, size: Int) -> Bool {
+  claim if result {
+    every point in @points() { point.key.size == size }
+  }
+
+  match self {
+    :leaf(points) => every point in points { point.key.size == size }
+    :branch(Branch { cut, low, high, .. }) => {
+      cut.axis < size and low.has_components(size) and high.has_components(size)
+    }
   }
 }
 

@@ -6,11 +6,15 @@
 
 pub module
 
-import ./grouping { Grouping }
+// So each index and lookup is proved. The only explicit panic is for running out of ids.
+must only panic explicitly
+
+import ./grouping { Grouping, next_number }
+import ./ids
 import ./tolerance { Tolerance, is_key, is_tolerance }
 
-pub type EntryId = grouping.EntryId
-pub type ReadingId = grouping.ReadingId
+pub type EntryId = ids.EntryId
+pub type ReadingId = ids.ReadingId
 pub type Entry = grouping.Entry
 pub type Placement = grouping.Placement
 pub type Outcome = grouping.Outcome
@@ -99,7 +103,7 @@ pub fn TolerantMap.insert(edit self, key: [F64], take value: V) -> Placement fai
 
   @grouping.tolerance.check_key(key)
   id = @next_id
-  @next_id += 1
+  @next_id = ReadingId(next_number(Int(id)))
   placement = @grouping.place(id, key)
   @readings[id] = Reading { key, value, entry: placement.entry }
   placement
@@ -123,6 +127,16 @@ pub fn TolerantMap.withdraw(edit self, id: ReadingId) -> Reading<V>? {
 
   reading = try @readings.swap_remove(id)
   @grouping.remove(id, reading.entry)
+
+  // The other readings' entries are still there, since each still holds that reading.
+  prove every other, kept in @readings {
+    @grouping.holds(kept.entry, other)
+      and identical(
+        @grouping.representative(kept.entry),
+        (old @grouping).representative(kept.entry),
+      )
+  }
+
   reading
 }
 
