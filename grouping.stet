@@ -8,10 +8,22 @@ import ./tolerance { Tolerance, is_key, is_within }
 pub type Entry { pub readonly representative: List<F64>, members: Set<ReadingId> }
 
 // Returns the number of readings.
-pub fn Entry.size(self) -> Size { @members.size }
+pub fn Entry.size(self) -> Size {
+  claim result == @readings().size
+
+  @members.size
+}
 
 // Returns the readings' ids, oldest first.
-pub fn Entry.readings(self) -> List<ReadingId> { @members.keys().sorted() }
+pub fn Entry.readings(self) -> List<ReadingId> {
+  claim every id: ReadingId { result.has(id) == @members.has(id) }
+  claim result.size == @members.size
+  claim every j in 0..result.size {
+    every i in 0..j { result[i] < result[j] }
+  }
+
+  @members.keys().sorted()
+}
 
 // Where a reading went, and why.
 pub data Placement { reading: ReadingId, entry: EntryId, outcome: Outcome }

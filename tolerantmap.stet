@@ -207,16 +207,41 @@ pub fn TolerantMap.eligible(self, key: [F64]) -> List<EntryId> fails KeyError {
   @grouping.eligible(key)
 }
 
-pub fn TolerantMap.entry(self, id: EntryId) -> read Entry? { @grouping.entries.get(id) }
+pub fn TolerantMap.entry(self, id: EntryId) -> read Entry? {
+  // This is the representative that the other claims are about.
+  claim if result is some(entry) {
+    identical(@grouping.representative(id), some(entry.representative))
+  } else {
+    @grouping.representative(id) is none
+  }
+
+  // It lists the readings that name it as their entry, and no others.
+  claim if result is some(entry) {
+    every member: ReadingId {
+      entry.readings().has(member) == (@reading(member)?.entry == id)
+    }
+  }
+
+  @grouping.entries.get(id)
+}
 
 pub fn TolerantMap.reading(self, id: ReadingId) -> read Reading<V>? { @readings.get(id) }
 
 // Returns the id of every entry, oldest first.
-pub fn TolerantMap.entry_ids(self) -> List<EntryId> { @grouping.entries.keys().sorted() }
+pub fn TolerantMap.entry_ids(self) -> List<EntryId> {
+  claim every id: EntryId { result.has(id) == (@entry(id) is not none) }
+  claim result.size == @entry_count()
+  claim every j in 0..result.size {
+    every i in 0..j { result[i] < result[j] }
+  }
+
+  @grouping.entries.keys().sorted()
+}
 
 // Returns the id of every reading, oldest first.
 pub fn TolerantMap.reading_ids(self) -> List<ReadingId> {
   claim every id: ReadingId { result.has(id) == @readings.has(id) }
+  claim result.size == @reading_count()
   claim every j in 0..result.size {
     every i in 0..j { result[i] < result[j] }
   }
@@ -226,6 +251,12 @@ pub fn TolerantMap.reading_ids(self) -> List<ReadingId> {
 
 // Returns an entry's readings, oldest first. The list is empty only if there's no such entry.
 pub fn TolerantMap.readings_of(self, id: EntryId) -> List<read Reading<V>> {
+  claim result.is_empty() == (@entry(id) is none)
+  claim if @entry(id) is some(entry) {
+    result.size == entry.size()
+      and every at, member in entry.readings() { identical(some(result[at]), @reading(member)) }
+  }
+
   var found = List<read Reading<V>>()
   if @entry(id) is some(entry) {
     for member in entry.readings() { found.push(@readings[member]) }
