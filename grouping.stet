@@ -113,7 +113,8 @@ pub fn Grouping.place(edit self, reading: ReadingId, key: [F64]) -> Placement {
     }
   }
 
-  claim identical(@tolerance, old @tolerance) and @next_id >= old @next_id
+  claim identical(@tolerance, old @tolerance)
+  claim Int(@next_id) == Int(old @next_id) + Int(result.outcome is :created)
 
   eligible = @eligible(key)
   if eligible.first() is some(nearest) {

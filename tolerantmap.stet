@@ -42,6 +42,22 @@ pub type TolerantMap<V: Owned> {
     }
   }
   claim every id, _ in @readings { id < @next_id }
+  // No id is used twice. The counters never go back, and an id that they've passed either still
+  // means what it did, or finds nothing.
+  claim every method {
+    @next_id >= old @next_id and every id, now in @readings {
+      id >= old @next_id
+        or ((old @readings).get(id) is some(was)
+          and identical(now.key, was.key)
+          and identical(now.value, was.value))
+    }
+  }
+  claim every method {
+    @grouping.next_id >= old @grouping.next_id and every id, _ in @grouping.entries {
+      id >= old @grouping.next_id
+        or identical(@grouping.representative(id), (old @grouping).representative(id))
+    }
+  }
 
 // Makes an empty map. `tolerance` has the largest gap that's allowed in each component of a key,
 // where 0 asks for equal numbers.
@@ -52,6 +68,8 @@ pub fn TolerantMap.new(tolerance: [F64]) -> TolerantMap<V> fails ToleranceError 
       and result.reading_count() == 0
       and result.entry_count() == 0
   }
+
+  claim if succeeds { result.next_id == 0 and result.grouping.next_id == 0 }
 
   TolerantMap { grouping: Grouping.new(Tolerance.new(tolerance)), readings: Map(), next_id: 0 }
 }
@@ -114,6 +132,7 @@ pub fn TolerantMap.insert(edit self, key: [F64], take value: V) -> Placement fai
 // goes with its last reading.
 pub fn TolerantMap.withdraw(edit self, id: ReadingId) -> Reading<V>? {
   claim identical(result, (old @readings).get(id)) and @reading(id) is none
+  claim if result is none { identical(self, old self) }
   claim every other: ReadingId {
     other == id or identical(@reading(other), (old self).reading(other))
   }
@@ -147,6 +166,11 @@ pub fn TolerantMap.regroup(edit self, tolerance: [F64]) -> List<Placement> fails
   claim if fails { identical(self, old self) } else { identical(@tolerance(), tolerance) }
   claim have_same_contents(@readings, old @readings)
 
+  // No entry's id from before finds anything.
+  claim if succeeds {
+    every id, _ in @grouping.entries { id >= old @grouping.next_id }
+  }
+
   checked = Tolerance.new(tolerance)
   expected = @tolerance().size
   if tolerance.size != expected { fail :wrong_size(Sizes { expected, found: tolerance.size }) }
@@ -157,6 +181,7 @@ pub fn TolerantMap.regroup(edit self, tolerance: [F64]) -> List<Placement> fails
   for at, id in ids {
     invariant identical(regrouped.tolerance.limits, tolerance)
       and regrouped.next_id >= @grouping.next_id
+    invariant every entry, _ in regrouped.entries { entry >= @grouping.next_id }
     invariant identical(@grouping, old @grouping) and @next_id == old @next_id
     invariant have_same_contents(@readings, old @readings)
     invariant every other, reading in @readings {
@@ -270,6 +295,11 @@ pub fn TolerantMap.entry_count(self) -> Size { @grouping.entries.size }
 pub fn TolerantMap.reading_count(self) -> Size { @readings.size }
 
 pub fn TolerantMap.tolerance(self) -> [F64] { @grouping.tolerance.limits }
+
+// The laws in proved.stet need these two.
+internal spec fn TolerantMap.next_reading_id(self) -> ReadingId { @next_id }
+
+internal spec fn TolerantMap.next_entry_id(self) -> EntryId { @grouping.next_id }
 
 // Whether two maps have the same readings, whichever entries those are in.
 spec fn have_same_contents<V: Owned>(

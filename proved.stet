@@ -1,0 +1,72 @@
+// This file is only here for its proofs, and the package's users can't import it. A law about
+// several calls is a function that makes them. These use Text values, so that the package's claims
+// are also proved for values that own memory.
+
+import ./tolerantmap { EntryId, Placement, ReadingId, TolerantMap }
+
+pub type Change = insert(List<F64>, Text) | withdraw(ReadingId) | regroup(List<F64>)
+
+// A withdrawn reading's id never finds anything again.
+pub fn withdraw_then_change(edit map: TolerantMap<Text>, id: ReadingId, changes: [Change]) {
+  claim if (old map).reading(id) is not none { map.reading(id) is none }
+
+  if map.withdraw(id) is not none { apply(edit map, changes) }
+}
+
+// Nor does the id of an entry that has gone, whether by withdrawals or by regrouping.
+pub fn dissolve_then_change(
+  edit map: TolerantMap<Text>,
+  id: EntryId,
+  first: [Change],
+  later: [Change],
+) -> Bool {
+  claim result
+
+  if map.entry(id) is none { return true }
+  apply(edit map, first)
+  if map.entry(id) is not none { return true }
+  apply(edit map, later)
+  map.entry(id) is none
+}
+
+// A later reading has a larger id, and so does a later entry, whatever happens in between. The rule
+// for equal distances rests on that.
+pub fn insert_change_insert(
+  edit map: TolerantMap<Text>,
+  first_key: [F64],
+  changes: [Change],
+  later_key: [F64],
+) -> (Placement, Placement) {
+  claim if succeeds and result is (first, later) {
+    first.reading < later.reading and if later.outcome is :created { first.entry < later.entry }
+  }
+
+  first = map.insert(first_key, "first")
+  apply(edit map, changes)
+  (first, map.insert(later_key, "later"))
+}
+
+fn apply(edit map: TolerantMap<Text>, changes: [Change]) {
+  claim reuses_no_id(old map, map)
+
+  for change in changes {
+    invariant reuses_no_id(old map, map)
+
+    match change {
+      :insert(key, value) => _ = map.insert(key, value) catch _ { continue }
+      :withdraw(id) => _ = map.withdraw(id)
+      :regroup(tolerance) => _ = map.regroup(tolerance) catch _ { continue }
+    }
+  }
+}
+
+spec fn reuses_no_id(was: TolerantMap<Text>, now: TolerantMap<Text>) -> Bool {
+  now.next_reading_id() >= was.next_reading_id()
+    and now.next_entry_id() >= was.next_entry_id()
+    and (every id: ReadingId {
+      if now.reading(id) is not none { was.reading(id) is not none or id >= was.next_reading_id() }
+    })
+    and every id: EntryId {
+      if now.entry(id) is not none { was.entry(id) is not none or id >= was.next_entry_id() }
+    }
+}
