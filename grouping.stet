@@ -69,7 +69,7 @@ pub fn Grouping.new(take tolerance: Tolerance, first_id: EntryId = 0) -> Groupin
 pub fn Grouping.eligible(self, key: [F64]) -> List<EntryId> {
   proved require key.size == @tolerance.limits.size
 
-  claim @is_ranking(result, key)
+  claim @is_ranking(result, key, Int(@next_id))
 
   var ids = List<EntryId>()
   @tree.search(key, @tolerance, edit ids)
@@ -98,7 +98,7 @@ fn Grouping.sort_best_first(self, edit ids: [EntryId], key: [F64]) {
 pub fn Grouping.place(edit self, reading: ReadingId, key: [F64]) -> Placement {
   proved require is_key(@tolerance.limits, key)
 
-  claim result.reading == reading and (old self).calls_for(result, key)
+  claim result.reading == reading and (old self).calls_for(result, key, Int(old @next_id))
   claim @is_eligible(result.entry, key)
   claim if result.outcome is :created { identical(@representative(result.entry), some(key)) }
   claim every id: EntryId {
@@ -181,20 +181,127 @@ pub spec fn Grouping.beats(self, a: EntryId, b: EntryId, key: [F64]) -> Bool {
   to_a < to_b or (to_a == to_b and a < b)
 }
 
-// Whether a list has each eligible entry once, and no other, with the best first.
-pub spec fn Grouping.is_ranking(self, ids: [EntryId], key: [F64]) -> Bool {
-  (every id: EntryId { ids.count_of(id) == Int(@is_eligible(id, key)) })
+// Whether an entry is eligible, and had been begun when `next_id` was the next entry's id.
+pub spec fn Grouping.was_eligible(self, id: EntryId, key: [F64], next_id: Int) -> Bool {
+  Int(id) < next_id and @is_eligible(id, key)
+}
+
+// Whether a list has each entry that was eligible once, and no other, with the best first.
+pub spec fn Grouping.is_ranking(self, ids: [EntryId], key: [F64], next_id: Int) -> Bool {
+  (every id: EntryId { ids.count_of(id) == Int(@was_eligible(id, key, next_id)) })
     and every j in 0..ids.size {
       every i in 0..j { @beats(ids[i], ids[j], key) }
     }
 }
 
-// Whether the spec calls for this placement of a key.
-pub spec fn Grouping.calls_for(self, placement: Placement, key: [F64]) -> Bool {
+// Whether the spec called for this placement of a key, when `next_id` was the next entry's id.
+pub spec fn Grouping.calls_for(self, placement: Placement, key: [F64], next_id: Int) -> Bool {
   match placement.outcome {
-    :created => placement.entry == @next_id and every id: EntryId { not @is_eligible(id, key) }
-    :joined => every id: EntryId { @is_eligible(id, key) == (id == placement.entry) }
-    :ambiguous(ids) => ids.size > 1 and ids[0] == placement.entry and @is_ranking(ids, key)
+    :created => {
+      Int(placement.entry) == next_id and every id: EntryId { not @was_eligible(id, key, next_id) }
+    }
+    :joined => every id: EntryId { @was_eligible(id, key, next_id) == (id == placement.entry) }
+    :ambiguous(ids) => ids.size > 1 and ids[0] == placement.entry and @is_ranking(ids, key, next_id)
+  }
+}
+
+// Whether this grouping and these placements are what comes of placing some keys in order, starting
+// with no entries. Each key only sees the entries that the keys before it began.
+pub spec fn Grouping.comes_from(
+  self,
+  keys: [List<F64>],
+  placements: [Placement],
+  first_id: EntryId,
+) -> Bool {
+  placements.size == keys.size
+    and Int(@next_id) == id_after(placements, first_id)
+    and (every id, _ in @entries { id >= first_id })
+    and every at, placement in placements {
+      @calls_for(placement, keys[at], id_after(placements[..at], first_id))
+        and if placement.outcome is :created {
+          identical(@representative(placement.entry), some(keys[at]))
+        }
+    }
+}
+
+spec fn id_after(placements: [Placement], first_id: EntryId) -> Int {
+  Int(first_id) + placements.count(placement => placement.outcome is :created)
+}
+
+// If an older representative is within a regrouped key's reach, it's farther away, and it's
+// reported.
+pub proof fn no_older_entry_is_passed_over(
+  grouping: Grouping,
+  keys: [List<F64>],
+  placements: [Placement],
+  first_id: EntryId,
+) {
+  require grouping.comes_from(keys, placements, first_id)
+
+  claim every at, placement in placements {
+    every older: EntryId {
+      if older < placement.entry and grouping.is_eligible(older, keys[at]) {
+        grouping.beats(placement.entry, older, keys[at])
+          and placement.outcome is :ambiguous(ids)
+          and ids.has(older)
+      }
+    }
+  }
+}
+
+// Placing one more key leaves the earlier placements right, since they don't see a newer entry.
+pub proof fn one_more_placed(
+  was: Grouping,
+  now: Grouping,
+  keys: [List<F64>],
+  placements: [Placement],
+  first_id: EntryId,
+  placement: Placement,
+) {
+  require placements.size < keys.size
+
+  spec done = placements.size
+  spec key = keys[done]
+
+  require was.comes_from(keys[..done], placements, first_id)
+  require was.calls_for(placement, key, Int(was.next_id))
+  require identical(now.tolerance, was.tolerance)
+  require Int(now.next_id) == Int(was.next_id) + Int(placement.outcome is :created)
+  require if placement.outcome is :created {
+    identical(now.representative(placement.entry), some(key))
+  }
+
+  require every id: EntryId {
+    (id == placement.entry and placement.outcome is :created)
+      or identical(now.representative(id), was.representative(id))
+  }
+
+  claim now.comes_from(keys[..done + 1], placements + [placement], first_id)
+
+  still_called_for(was, now, placement, key, Int(was.next_id))
+  prove every at, earlier in placements {
+    now.calls_for(earlier, keys[at], id_after(placements[..at], first_id))
+  } by {
+    still_called_for(was, now, earlier, keys[at], id_after(placements[..at], first_id))
+  }
+}
+
+proof fn still_called_for(
+  was: Grouping,
+  now: Grouping,
+  placement: Placement,
+  key: [F64],
+  next_id: Int,
+) {
+  require was.calls_for(placement, key, next_id), identical(now.tolerance, was.tolerance)
+  require every id: EntryId {
+    if Int(id) < next_id { identical(now.representative(id), was.representative(id)) }
+  }
+
+  claim now.calls_for(placement, key, next_id)
+
+  prove every id: EntryId {
+    now.was_eligible(id, key, next_id) == was.was_eligible(id, key, next_id)
   }
 }
 

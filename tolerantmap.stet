@@ -9,7 +9,7 @@ pub module
 // So each index and lookup is proved. The only explicit panic is for running out of ids.
 must only panic explicitly
 
-import ./grouping { Grouping, next_number }
+import ./grouping { Grouping, next_number, one_more_placed }
 import ./ids
 import ./tolerance { Tolerance, is_key, is_tolerance }
 
@@ -79,7 +79,9 @@ pub fn TolerantMap.new(tolerance: [F64]) -> TolerantMap<V> fails ToleranceError 
 pub fn TolerantMap.insert(edit self, key: [F64], take value: V) -> Placement fails KeyError {
   claim succeeds == is_key((old self).tolerance(), key)
   claim if fails { identical(self, old self) }
-  claim if succeeds { (old @grouping).calls_for(result, key) }
+  claim if succeeds {
+    (old @grouping).calls_for(result, key, Int(old @grouping.next_id))
+  }
 
   // A reading never passes over a nearer representative, or an older one that's as near.
   claim if succeeds {
@@ -162,9 +164,23 @@ pub fn TolerantMap.withdraw(edit self, id: ReadingId) -> Reading<V>? {
 // Dissolves every entry, and places the readings again under a new tolerance, oldest first. It
 // returns where each went, in that order. Readings keep their ids, and the entries get new ones.
 pub fn TolerantMap.regroup(edit self, tolerance: [F64]) -> List<Placement> fails ToleranceError {
+  spec oldest_first = (old self).reading_ids()
+  spec keys = oldest_first.map(id => (old @readings)[id].key)
+
   claim succeeds == (is_tolerance(tolerance) and tolerance.size == (old self).tolerance().size)
   claim if fails { identical(self, old self) } else { identical(@tolerance(), tolerance) }
   claim have_same_contents(@readings, old @readings)
+
+  // The readings are placed oldest first, each by the rule that `insert` follows.
+  claim if succeeds { @grouping.comes_from(keys, result, old @grouping.next_id) }
+
+  // The list says where each reading now is.
+  claim if succeeds {
+    every at, placement in result {
+      placement.reading == oldest_first[at]
+        and @reading(placement.reading)?.entry == placement.entry
+    }
+  }
 
   // No entry's id from before finds anything.
   claim if succeeds {
@@ -181,7 +197,12 @@ pub fn TolerantMap.regroup(edit self, tolerance: [F64]) -> List<Placement> fails
   for at, id in ids {
     invariant identical(regrouped.tolerance.limits, tolerance)
       and regrouped.next_id >= @grouping.next_id
-    invariant every entry, _ in regrouped.entries { entry >= @grouping.next_id }
+    invariant placements.size == at
+      and regrouped.comes_from(keys[..at], placements, @grouping.next_id)
+    invariant every i, placement in placements {
+      placement.reading == ids[i] and @readings.get(ids[i])?.entry == placement.entry
+    }
+
     invariant identical(@grouping, old @grouping) and @next_id == old @next_id
     invariant have_same_contents(@readings, old @readings)
     invariant every other, reading in @readings {
@@ -198,7 +219,10 @@ pub fn TolerantMap.regroup(edit self, tolerance: [F64]) -> List<Placement> fails
     }
 
     edit reading = @readings[id]
+    spec before = regrouped
     placement = regrouped.place(id, reading.key)
+    prove identical(reading.key, keys[at])
+    proof one_more_placed(before, regrouped, keys, placements, @grouping.next_id, placement)
     reading.entry = placement.entry
     placements.push(placement)
   }
@@ -226,7 +250,7 @@ pub fn TolerantMap.find(self, key: [F64]) -> EntryId? fails KeyError {
 // that are equally near, the older comes first.
 pub fn TolerantMap.eligible(self, key: [F64]) -> List<EntryId> fails KeyError {
   claim succeeds == is_key(@tolerance(), key)
-  claim if succeeds { @grouping.is_ranking(result, key) }
+  claim if succeeds { @grouping.is_ranking(result, key, Int(@grouping.next_id)) }
 
   @grouping.tolerance.check_key(key)
   @grouping.eligible(key)
