@@ -1,0 +1,93 @@
+// The lemmas that the proofs about groupings use.
+
+part of grouping
+
+// Placing one more key leaves the earlier placements right, since they don't see a newer entry.
+pub proof fn one_more_placed(
+  was: Grouping,
+  now: Grouping,
+  keys: [List<F64>],
+  placements: [Placement],
+  first_id: EntryId,
+  placement: Placement,
+) {
+  require placements.size < keys.size
+
+  spec done = placements.size
+  spec key = keys[done]
+
+  require was.comes_from(keys[..done], placements, first_id)
+  require was.calls_for(placement, key, Int(was.next_id))
+  require identical(now.tolerance, was.tolerance)
+  require Int(now.next_id) == Int(was.next_id) + Int(placement.outcome is :created)
+  require if placement.outcome is :created {
+    identical(now.representative(placement.entry), some(key))
+  }
+
+  require every id: EntryId {
+    (id == placement.entry and placement.outcome is :created)
+      or identical(now.representative(id), was.representative(id))
+  }
+
+  claim now.comes_from(keys[..done + 1], placements + [placement], first_id)
+
+  still_called_for(was, now, placement, key, Int(was.next_id))
+  prove every at, earlier in placements {
+    now.calls_for(earlier, keys[at], id_after(placements[..at], first_id))
+  } by {
+    still_called_for(was, now, earlier, keys[at], id_after(placements[..at], first_id))
+  }
+}
+
+proof fn still_called_for(
+  was: Grouping,
+  now: Grouping,
+  placement: Placement,
+  key: [F64],
+  next_id: Int,
+) {
+  require was.calls_for(placement, key, next_id), identical(now.tolerance, was.tolerance)
+  require every id: EntryId {
+    if Int(id) < next_id { identical(now.representative(id), was.representative(id)) }
+  }
+
+  claim now.calls_for(placement, key, next_id)
+
+  prove every id: EntryId {
+    now.was_eligible(id, key, next_id) == was.was_eligible(id, key, next_id)
+  }
+}
+
+// A search of the tree gives an id once if its entry is eligible, and otherwise not at all.
+proof fn found_once(grouping: Grouping, key: [F64], id: EntryId) {
+  spec points = grouping.tree.points()
+  spec limits = grouping.tolerance.limits
+
+  claim points
+      .filter(point => is_within(limits, key, point.key))
+      .map(point => point.id)
+      .count_of(id)
+    == Int(grouping.is_eligible(id, key))
+
+  prove every point in points {
+    grouping.entries.get(point.id) is some(entry) and identical(entry.representative, point.key)
+  }
+
+  prove points
+      .filter(point => is_within(limits, key, point.key))
+      .map(point => point.id)
+      .count_of(id)
+    == points.count(point => point.id == id and is_within(limits, key, point.key))
+  if grouping.is_eligible(id, key) {
+    own = Point { id, key: grouping.entries[id].representative }
+    prove points.count_of(own) == 1
+  }
+}
+
+proof fn no_repeats(ids: [EntryId]) {
+  require every id: EntryId { ids.count_of(id) <= 1 }
+
+  claim every j in 0..ids.size {
+    every i in 0..j { ids[i] != ids[j] }
+  }
+}
