@@ -2,6 +2,7 @@
 // several calls is a function that makes them. These use Text values, so that the package's claims
 // are also proved for values that own memory.
 
+import ./grouping { next_number }
 import ./tolerantmap { EntryId, Placement, ReadingId, TolerantMap }
 
 pub type Change = insert(List<F64>, Text) | withdraw(ReadingId) | regroup(List<F64>)
@@ -44,6 +45,26 @@ pub fn insert_change_insert(
   first = map.insert(first_key, "first")
   apply(edit map, changes)
   (first, map.insert(later_key, "later"))
+}
+
+// Every call ends, and none panics, even in std, unless the ids run out. This kind of claim can't
+// cover a recursion's stack, which kdtree.stet's `must not panic` does.
+pub fn make_every_call(
+  tolerance: [F64],
+  changes: [Change],
+  key: [F64],
+  entry_id: EntryId,
+  reading_id: ReadingId,
+) {
+  claim never panics except [next_number, "deep recursion"]
+  claim terminates
+
+  var map = TolerantMap<Text>.new(tolerance)
+  apply(edit map, changes)
+  _ = (map.tolerance(), map.entry_count(), map.reading_count())
+  _ = (map.entry_ids(), map.reading_ids(), map.reading(reading_id), map.readings_of(entry_id))
+  if map.entry(entry_id) is some(entry) { _ = (entry.size(), entry.readings()) }
+  _ = (map.find(key), map.eligible(key))
 }
 
 fn apply(edit map: TolerantMap<Text>, changes: [Change]) {
