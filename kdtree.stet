@@ -206,7 +206,16 @@ fn Cut.split(self, take points: List<Point>) -> (List<Point>, List<Point>) {
   }
 
   var low = List<Point>(), high = List<Point>()
-  for point in take points {
+  for at, point in take points {
+    // The prover can find this by itself, but only after a long search.
+    invariant every other: Point {
+      if @has_below(other.key) {
+        low.count_of(other) == (old points)[..at].count_of(other) and high.count_of(other) == 0
+      } else {
+        high.count_of(other) == (old points)[..at].count_of(other) and low.count_of(other) == 0
+      }
+    }
+
     if @is_low(point.key) { low.push(point) } else { high.push(point) }
   }
 

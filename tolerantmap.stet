@@ -6,7 +6,9 @@
 
 pub module
 
-// So each index and lookup is proved. The only explicit panic is for running out of ids.
+// This file's lookups have an `else panic`, which proved.stet shows is never reached. A plain
+// `@readings[id]` would pass here and fail an importer's release, which doesn't use a package's
+// claims for the guards in its generic code.
 must only panic explicitly
 
 import ./grouping { Grouping, next_number, one_more_placed }
@@ -218,7 +220,7 @@ pub fn TolerantMap.regroup(edit self, tolerance: [F64]) -> List<Placement> fails
       }
     }
 
-    edit reading = @readings[id]
+    edit reading = @readings.get(id) else panic("a listed reading is in the map")
     spec before = regrouped
     placement = regrouped.place(id, reading.key)
     prove identical(reading.key, keys[at])
@@ -308,7 +310,11 @@ pub fn TolerantMap.readings_of(self, id: EntryId) -> List<read Reading<V>> {
 
   var found = List<read Reading<V>>()
   if @entry(id) is some(entry) {
-    for member in entry.readings() { found.push(@readings[member]) }
+    for member in entry.readings() {
+      found.push(
+        @readings.get(member) else panic("an entry only holds readings that are in the map")
+      )
+    }
   }
 
   found
