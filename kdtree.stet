@@ -183,8 +183,11 @@ fn build(take points: List<Point>, tolerance: Tolerance, levels: Levels) -> Tree
   if size <= leaf_capacity or levels == 0 { return :leaf(points) }
   cut = choose_cut(points, tolerance) else return :leaf(points)
   (low, high) = cut.split(points)
+
+  // Both halves come from these points, so their keys have the right size.
   prove every point in low { (old points).count_of(point) > 0 }
   prove every point in high { (old points).count_of(point) > 0 }
+
   :branch(Branch {
     cut,
     low: build(low, tolerance, levels - 1),

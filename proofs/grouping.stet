@@ -32,6 +32,8 @@ pub proof fn one_more_placed(
   claim now.comes_from(keys[..done + 1], placements + [placement], first_id)
 
   still_called_for(was, now, placement, key, Int(was.next_id))
+
+  // No entry that an earlier key could see has changed.
   prove every at, earlier in placements {
     now.calls_for(earlier, keys[at], id_after(placements[..at], first_id))
   } by {
@@ -52,10 +54,6 @@ proof fn still_called_for(
   }
 
   claim now.calls_for(placement, key, next_id)
-
-  prove every id: EntryId {
-    now.was_eligible(id, key, next_id) == was.was_eligible(id, key, next_id)
-  }
 }
 
 // A search of the tree gives an id once if its entry is eligible, and otherwise not at all.
