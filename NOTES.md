@@ -12,9 +12,12 @@
 4. Each accepted reading belongs to exactly one entry, with the key and value that I gave it, until I withdraw it.
 5. A representative never moves, and a reading never changes entry, unless I regroup.
 6. A non-finite key is refused, and a refused call changes nothing.
+7. Regrouping places the readings oldest first, each by rule 3, and reports every ambiguity.
+8. An id is never reused, and the smaller of two ids is the older.
+9. No keys, and no order of calls, can make the map panic, short of running out of memory or ids.
 
 ## Other rules
-- Ids count up from 0 and are never reused, so the id of a withdrawn reading or a dissolved entry finds nothing. An id means something only in the map that it came from.
+- Ids count up from 0, and the id of a withdrawn reading or a dissolved entry finds nothing. An id means something only in the map that it came from.
 - Inserting the same key and value twice makes two readings.
 - A reading stays in its entry even if a nearer representative appears later, so `find` of its key may then give another entry.
 - Regrouping can't change the number of components, even in an empty map. Under the same tolerance it can still change the groups, since it forgets representatives whose readings were withdrawn.

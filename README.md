@@ -54,10 +54,25 @@ A key that isn't finite, or has the wrong number of components, fails with a `Ke
 - Every reading lies within tolerance of its representative, and no two representatives lie within tolerance of each other. That holds after any inserts, withdrawals and regroupings.
 - Each reading in the map belongs to exactly one entry, and no entry is empty.
 - An inserted reading joins the nearest representative within tolerance, or the older of two as near, and becomes a new one only if there's none. The outcome is `:ambiguous` exactly when several were eligible, and lists them all. `find` and `eligible` rank entries in the same way.
+- `regroup` places the readings oldest first, each by that same rule, among the entries that the readings before it began. The list that it returns has every reading once, with the entry that it's now in and every ambiguity.
 - `insert` keeps the key and value as given, and `withdraw` hands them back. Neither moves a representative or changes another reading. `regroup` keeps every reading's id, key and value.
-- A key is refused exactly when it isn't finite or has the wrong size, and a refused key or tolerance changes nothing.
+- No id is used twice. A later reading or entry has a larger id, and the id of a withdrawn reading or a dissolved entry never finds anything again, whatever calls follow.
+- `entry_ids` and `reading_ids` list each id once, oldest first, and the counts agree with them. `readings_of` and an entry's `readings()` list exactly that entry's readings, oldest first, and its `size()` counts them.
+- A key is refused exactly when it isn't finite or has the wrong size, and a refused key or tolerance changes nothing. Nor does withdrawing a reading that isn't there.
+- Every call in the table ends, and none panics, unless it runs out of memory or uses up its 2^63 ids. No recursion goes through more than 1,024 levels of the tree, whatever the keys.
 
-The proofs are checked for maps whose values are Ints, and cover calls that return. That no call panics is only tested. So are the order in which `regroup` places readings, the list that it returns and its new ids, and what `readings_of`, `entry_ids` and an entry's `readings()` list. The tests compare the map with a slow model (tests/model.tests).
+### Where the proofs stop
+- They're checked for maps whose values are Ints or Texts. The laws about several calls in proved.stet, which include that calls end and don't panic, are checked for Texts.
+- "Within tolerance" and "nearest" mean the F64 arithmetic above, and not exact arithmetic.
+- `stet add` reports three calls of `panic`. One is for running out of ids, and the other two are proved never to be reached.
+- Your program has to leave enough stack for those 1,024 levels. That they fit in Wasm's small stack is only tested, by slow/deep_keys.sh, which the gate doesn't run.
+
+### What's only tested
+- Other types of value: records that own memory, and a type that can't be copied. The tests compare the map with a slow model (tests/model.tests).
+- Which error a refusal gives, and its message.
+- That withdrawing and regrouping leave no gaps in the ids that come next.
+- That the tree stays shallow for ordinary keys. No speed is proved.
+- That a new project can add the package, and release and run the example above (test/importer.sh).
 
 ## Speed
-Representatives are kept in a k-d tree that rebalances itself. In test/benchmark.stet, with a million readings of 1 to 16 components, an insert takes about 0.2 to 4 µs and a lookup up to about 1.5 µs. It's slower if many components each vary by only a few tolerances: about 20 µs an insert for 50,000 such keys of 64 components. Keys that each stand out in a different component are slower still, at about 3 ms for 1,000 of them.
+Representatives are kept in a k-d tree that rebalances itself. In test/benchmark.stet, with a million readings of 1 to 16 components, an insert takes about 0.2 to 4 µs and a lookup up to about 1.5 µs. It's slower if many components each vary by only a few tolerances: about 20 µs an insert for 50,000 such keys of 64 components. Keys that each stand out in a different component are slower still, at about 3 ms for 1,000 of them. Beyond about 1,000 of those, the tree stops growing deeper, and a lookup may compare the rest one by one.
