@@ -76,6 +76,25 @@ test "noise and outliers don't make a search go both ways" {
   expect keys.all(key => tree.leaves_near(key, tolerance) == 1)
 }
 
+test "a last digit that flickers doesn't make a search look everywhere" {
+  // Each key has a peak in one of 16 channels, and the others read 0 or 1.
+  var rng = random.new(3)
+  keys = List.filled_by(1024, i => List.filled_by(16, axis => {
+    F64(if axis == i % 16 { 10 * (i + 1) } else { rng.below(2) })
+  }))
+
+  tolerance = Tolerance.new(List.filled(16, 1.0))
+  tree = tree_of(keys, tolerance)
+  expect keys.map(key => tree.leaves_near(key, tolerance)).max() == 1
+}
+
+test "a tolerance of half a step doesn't make a search look everywhere" {
+  keys = List.filled_by(1024, i => List.filled_by(10, axis => F64((i >> axis) & 1)))
+  tolerance = Tolerance.new(List.filled(10, 0.5))
+  tree = tree_of(keys, tolerance)
+  expect keys.map(key => tree.leaves_near(key, tolerance)).max() == 1
+}
+
 test "a tree that has run out of levels still finds each point, and can lose them all" {
   // Each key stands out in a different component, so a cut can only split off one of them.
   levels: Levels = each(0, 1, 5)
