@@ -95,6 +95,49 @@ test "a tolerance of half a step doesn't make a search look everywhere" {
   expect keys.map(key => tree.leaves_near(key, tolerance)).max() == 1
 }
 
+type Components = Int where 1 <= it <= 32
+type Percent = Int where 0 <= it <= 100
+
+// Each component of a key is on one of some levels, plus noise that stays within a tolerance
+// of 100.
+data Instrument {
+  components: Components,
+  levels: Int where 2 <= it <= 1000,
+  // Whether all but two components of each key are on the lowest level.
+  is_sparse: Bool,
+  noise: Percent,
+  // Whether the noise is all or nothing, as a last digit's is.
+  flickers: Bool,
+  // How much more than the tolerance lies between one level's noise and the next level.
+  margin: Int where 1 <= it <= 300,
+}
+
+fn Instrument.key(self, edit rng: random.Rng) -> List<F64> {
+  active = [rng.below(@components), rng.below(@components)]
+  List.filled_by(@components, axis => {
+    level = if @is_sparse and not active.has(axis) { 0 } else { rng.below(@levels) }
+    noise = if @flickers { rng.below(2) * @noise } else { rng.below(@noise + 1) }
+    F64(level * (@noise + 100 + @margin) + noise)
+  })
+}
+
+test "where groups of keys lie apart, a search looks in about one leaf" (
+  instrument: Instrument,
+  seed: Int,
+) {
+  tolerance = Tolerance.new(List.filled(instrument.components, 100.0))
+  var rng = random.new(seed), tree = Tree.new()
+  keys = List.filled_by(600, _ => instrument.key(edit rng))
+  for id, key in keys {
+    if tree.ids_near(key, tolerance).is_empty() {
+      tree.add(Point { id: EntryId(id), key }, tolerance)
+    }
+  }
+
+  // A cut is chosen from a sample, so it may now and then fall within a level's noise.
+  expect keys.sum(key => tree.leaves_near(key, tolerance)) <= keys.size * 3 / 2
+}
+
 test "a tree that has run out of levels still finds each point, and can lose them all" {
   // Each key stands out in a different component, so a cut can only split off one of them.
   levels: Levels = each(0, 1, 5)
