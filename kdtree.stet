@@ -31,7 +31,7 @@ pub type Tree = leaf(List<Point>) | branch(Branch)
 //
 // The count is rounded down to a power of two, and checked on the way down. So a chain of lopsided
 // branches falls due together and is rebuilt once, and not once for each of them.
-pub type Branch { cut: Cut, low: Tree, high: Tree, edits_left: Int }
+pub type Branch { cut: Cut, gap: Gap, low: Tree, high: Tree, edits_left: Int }
 
 // Divides keys by one component.
 type Cut { axis: Size, at: F64 }
@@ -40,6 +40,36 @@ fn Cut.is_low(self, key: [F64]) -> Bool {
   proved require @axis < key.size
 
   key[@axis] < @at
+}
+
+// The empty stretch around a cut. In the cut's component, no low point is greater than `below`, and
+// no high point is less than `above`. Removals don't widen it, until the branch is rebuilt.
+//
+// A search measures from these, since a key may be within tolerance of a cut and yet be far from
+// every point beyond it, as 0 and 1 are when the tolerance is 0.5.
+type Gap { below: F64 = -F64.infinity(), above: F64 = F64.infinity() }
+
+// These two subtract just as `covers` does. Comparing an edge with `x + limit` would round another
+// way, and could miss a point.
+fn Gap.hides_low(self, x: F64, limit: F64) -> Bool { x - @below > limit }
+
+fn Gap.hides_high(self, x: F64, limit: F64) -> Bool { @above - x > limit }
+
+// Makes room for a new point, on its side of the cut.
+fn Gap.narrow(edit self, cut: Cut, key: [F64]) {
+  proved require cut.axis < key.size
+
+  claim @is_clear_of(cut, key)
+  claim every other: List<F64> {
+    if (old self).is_clear_of(cut, other) { @is_clear_of(cut, other) }
+  }
+
+  x = key[cut.axis]
+  if cut.is_low(key) {
+    if x > @below { @below = x }
+  } else if x < @above {
+    @above = x
+  }
 }
 
 pub fn Tree.new() -> Tree {
@@ -70,15 +100,19 @@ pub fn Tree.search(
     :leaf(points) => for point in points {
       if tolerance.covers(key, point.key) { found.push(point.id) }
     }
-    :branch(Branch { cut, low, high, .. }) => {
-      // These subtract just as `covers` does. Comparing the cut with `x + limit` would round
-      // another way, and could miss a point.
+    :branch(Branch { cut, gap, low, high, .. }) => {
       (x, limit) = (key[cut.axis], tolerance.limits[cut.axis])
-      (is_far_above, is_far_below) = (x - cut.at > limit, cut.at - x > limit)
+      (is_far_above, is_far_below) = (gap.hides_low(x, limit), gap.hides_high(x, limit))
 
-      // Rounding never reverses an order, so the points beyond a far cut are far too.
-      prove every point in low.points() { cut.has_below(point.key) }
-      prove every point in high.points() { not cut.has_below(point.key) }
+      // Rounding never reverses an order, so the points beyond a far edge are far too.
+      prove every point in low.points() {
+        cut.has_below(point.key) and gap.is_clear_of(cut, point.key)
+      }
+
+      prove every point in high.points() {
+        not cut.has_below(point.key) and gap.is_clear_of(cut, point.key)
+      }
+
       prove if is_far_above {
         every point in low.points() { not is_within(tolerance.limits, key, point.key) }
       }
@@ -107,6 +141,7 @@ pub fn Tree.add(edit self, take point: Point, tolerance: Tolerance, levels: Leve
 
   if edit self is :branch(branch) and branch.edits_left > 1 {
     branch.edits_left -= 1
+    branch.gap.narrow(branch.cut, point.key)
     if branch.cut.is_low(point.key) {
       branch.low.add(point, tolerance, levels - 1)
     } else {
@@ -182,7 +217,7 @@ fn build(take points: List<Point>, tolerance: Tolerance, levels: Levels) -> Tree
   size = points.size
   if size <= leaf_capacity or levels == 0 { return :leaf(points) }
   cut = choose_cut(points, tolerance) else return :leaf(points)
-  (low, high) = cut.split(points)
+  (low, high, gap) = cut.split(points)
 
   // Both halves come from these points, so their keys have the right size.
   prove every point in low { (old points).count_of(point) > 0 }
@@ -190,14 +225,15 @@ fn build(take points: List<Point>, tolerance: Tolerance, levels: Levels) -> Tree
 
   :branch(Branch {
     cut,
+    gap,
     low: build(low, tolerance, levels - 1),
     high: build(high, tolerance, levels - 1),
     edits_left: 1 << (size.bit_width() - 1),
   })
 }
 
-// Returns the points that are below the cut, and then the rest.
-fn Cut.split(self, take points: List<Point>) -> (List<Point>, List<Point>) {
+// Returns the points that are below the cut, the rest, and the gap between them.
+fn Cut.split(self, take points: List<Point>) -> (List<Point>, List<Point>, Gap) {
   proved require every point in points { @axis < point.key.size }
 
   claim every point: Point {
@@ -208,7 +244,11 @@ fn Cut.split(self, take points: List<Point>) -> (List<Point>, List<Point>) {
     }
   }
 
-  var low = List<Point>(), high = List<Point>()
+  claim every point: Point {
+    (old points).count_of(point) == 0 or result.2.is_clear_of(self, point.key)
+  }
+
+  var low = List<Point>(), high = List<Point>(), gap = Gap {}
   for at, point in take points {
     // The prover can find this by itself, but only after a long search.
     invariant every other: Point {
@@ -219,22 +259,25 @@ fn Cut.split(self, take points: List<Point>) -> (List<Point>, List<Point>) {
       }
     }
 
+    invariant every other in (old points)[..at] { gap.is_clear_of(self, other.key) }
+
+    gap.narrow(self, point.key)
     if @is_low(point.key) { low.push(point) } else { high.push(point) }
   }
 
-  (low, high)
+  (low, high, gap)
 }
 
 // Picks a cut that has points on both sides, or returns none if a sample of them are all equal.
 //
-// A good cut is near the middle, and lies in a gap that's wide for its tolerance, so that few
-// searches go both ways. The plain median would often fall among values that differ only by noise.
+// The best cut is the one that would let searches for the sampled keys skip the most points. The
+// plain median would often fall among values that differ only by noise, and skip none.
 fn choose_cut(points: [Point], tolerance: Tolerance) -> Cut? {
   proved require every point in points { point.key.size == tolerance.limits.size }
 
   claim if result is some(cut) { cut.axis < tolerance.limits.size and cut.divides(points) }
 
-  var best: Cut? = none, best_score = -1.0
+  var best: Cut? = none, best_score = -1
   for axis, limit in tolerance.limits {
     var values = sample(points, axis)
     values.sort()
@@ -242,9 +285,9 @@ fn choose_cut(points: [Point], tolerance: Tolerance) -> Cut? {
       (below, above) = (values[i - 1], values[i])
       if not (below < above) { continue }
 
-      // A gap of twice the limit is as good as any, and every gap is that wide if the limit is 0.
-      width = if above - below >= 2.0 * limit { 2.0 } else { (above - below) / limit }
-      score = width * F64(min(i, values.size - i))
+      gap = Gap { below, above }
+      score = values[i..].count(x => gap.hides_low(x, limit)) * i
+        + values[..i].count(x => gap.hides_high(x, limit)) * (values.size - i)
       if score > best_score {
         (best, best_score) = (Cut { axis, at: between(below, above) }, score)
       }
@@ -258,6 +301,7 @@ fn choose_cut(points: [Point], tolerance: Tolerance) -> Cut? {
 fn sample(points: [Point], axis: Size) -> List<F64> {
   proved require every point in points { axis < point.key.size }
 
+  claim result.size <= sample_size
   claim every x in result {
     any point in points { axis < point.key.size and identical(point.key[axis], x) }
   }
@@ -304,19 +348,22 @@ pub spec fn Tree.height(self) -> Int {
   if self is :branch(branch) { 1 + max(branch.low.height(), branch.high.height()) } else { 0 }
 }
 
-// Whether every point is on the right side of each cut above it.
+// Whether every point is on the right side of each cut above it, and outside that cut's gap.
 pub spec fn Tree.is_ordered(self) -> Bool {
-  :branch(Branch { cut, low, high, .. }) = self else return true
+  :branch(Branch { cut, gap, low, high, .. }) = self else return true
   low.is_ordered() and high.is_ordered() and every point: Point {
-    if cut.has_below(point.key) {
-      high.points().count_of(point) == 0
-    } else {
-      low.points().count_of(point) == 0
-    }
+    is_clear = gap.is_clear_of(cut, point.key)
+    (low.points().count_of(point) == 0 or (is_clear and cut.has_below(point.key)))
+      and (high.points().count_of(point) == 0 or (is_clear and not cut.has_below(point.key)))
   }
 }
 
 spec fn Cut.has_below(self, key: [F64]) -> Bool { @axis < key.size and key[@axis] < @at }
+
+spec fn Gap.is_clear_of(self, cut: Cut, key: [F64]) -> Bool {
+  cut.axis < key.size
+    and not (if cut.has_below(key) { key[cut.axis] > @below } else { key[cut.axis] < @above })
+}
 
 spec fn Cut.divides(self, points: [Point]) -> Bool {
   (any point in points { @has_below(point.key) })

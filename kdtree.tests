@@ -18,12 +18,11 @@ fn Tree.depth(self) -> Int {
 
 // Counts the leaves that a search looks in.
 fn Tree.leaves_near(self, key: [F64], tolerance: Tolerance) -> Int {
-  :branch(Branch { cut, low, high, .. }) = self else return 1
-  if key[cut.axis].is_near(cut.at, tolerance.limits[cut.axis]) {
-    return low.leaves_near(key, tolerance) + high.leaves_near(key, tolerance)
-  }
-
-  if cut.is_low(key) { low.leaves_near(key, tolerance) } else { high.leaves_near(key, tolerance) }
+  :branch(Branch { cut, gap, low, high, .. }) = self else return 1
+  (x, limit) = (key[cut.axis], tolerance.limits[cut.axis])
+  in_low = if gap.hides_low(x, limit) { 0 } else { low.leaves_near(key, tolerance) }
+  in_high = if gap.hides_high(x, limit) { 0 } else { high.leaves_near(key, tolerance) }
+  in_low + in_high
 }
 
 test "a search finds what a scan does, as points come and go" {
