@@ -15,6 +15,10 @@ table Shape | readings: Size | components: Size | tolerance: F64 | entries: Size
   scattered | 1_000_000      | 3                | 1e-9           | 1_000_000
   // Many components, each of which is 0 or 1.
   switches  | 1_000_000      | 16               | 1e-6           | 65_536
+  // The same, with a tolerance of half a step.
+  halves    | 200_000        | 16               | 0.5            | 65_536
+  // Each reading has a peak in one channel, and the others flicker by nearly the tolerance.
+  flicker   | 200_000        | 16               | 1.1            | 200_000
   // Each reading stands out in a different component, so no cut can divide them evenly.
   peaks     | 1_000          | 1_000            | 1e-6           | 1_000
 }
@@ -26,7 +30,8 @@ fn key_for(shape: Shape, n: Int, edit rng: random.Rng) -> List<F64> {
       :ramp => F64(n)
       :mesh => F64(n / 50.pow(axis) % 50)
       :scattered => rng.float()
-      :switches => F64((n >> axis) & 1)
+      :switches | :halves => F64((n >> axis) & 1)
+      :flicker => F64(if axis == n % 16 { 10 * (n + 1) } else { rng.below(2) })
       :peaks => if axis == n { 1.0 } else { 0.0 }
     }
 
