@@ -59,7 +59,7 @@ A key that isn't finite, or has the wrong number of components, fails with a `Ke
 - No id is used twice. A later reading or entry has a larger id, and the id of a withdrawn reading or a dissolved entry never finds anything again, whatever calls follow.
 - `entry_ids` and `reading_ids` list each id once, oldest first, and the counts agree with them. `readings_of` and an entry's `readings()` list exactly that entry's readings, oldest first, and its `size()` counts them.
 - A key is refused exactly when it isn't finite or has the wrong size, and a refused key or tolerance changes nothing. Nor does withdrawing a reading that isn't there.
-- Every call in the table ends, and none panics, unless it runs out of memory or uses up its 2^63 ids. No recursion goes through more than 1,024 levels of the tree, whatever the keys.
+- Every call in the table ends, and none panics, unless it runs out of memory or uses up its 2^63 ids, which it never skips. No recursion goes through more than 1,024 levels of the tree, whatever the keys.
 
 ### Where the proofs stop
 - They're checked for maps whose values are Ints or Texts. The laws about several calls in proved.stet, which include that calls end and don't panic, are checked for Texts.
@@ -70,7 +70,6 @@ A key that isn't finite, or has the wrong number of components, fails with a `Ke
 ### What's only tested
 - Other types of value: records that own memory, and a type that can't be copied. The tests compare the map with a slow model (tests/model.tests).
 - Which error a refusal gives, and its message.
-- That withdrawing and regrouping leave no gaps in the ids that come next.
 - That the tree stays shallow for ordinary keys. No speed is proved.
 - That a new project can add the package, and release and run the example above (test/importer.sh).
 

@@ -67,6 +67,16 @@ pub fn make_every_call(
   _ = (map.find(key), map.eligible(key))
 }
 
+// The claim above allows any panic in `next_number`. This says that only the last id causes one.
+pub fn count_past(id: Int) -> Int {
+  require id < Int.max_value()
+
+  claim never panics
+  claim result == id + 1
+
+  next_number(id)
+}
+
 fn apply(edit map: TolerantMap<Text>, changes: [Change]) {
   claim reuses_no_id(old map, map)
 

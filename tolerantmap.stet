@@ -85,6 +85,11 @@ pub fn TolerantMap.insert(edit self, key: [F64], take value: V) -> Placement fai
     (old @grouping).calls_for(result, key, Int(old @grouping.next_id))
   }
 
+  // Only a new entry uses up an entry's id.
+  claim if succeeds {
+    Int(@grouping.next_id) == Int(old @grouping.next_id) + Int(result.outcome is :created)
+  }
+
   // A reading never passes over a nearer representative, or an older one that's as near.
   claim if succeeds {
     every other: EntryId {
@@ -147,6 +152,7 @@ pub fn TolerantMap.withdraw(edit self, id: ReadingId) -> Reading<V>? {
   }
 
   claim identical(@tolerance(), (old self).tolerance())
+  claim @next_id == old @next_id and @grouping.next_id == old @grouping.next_id
 
   reading = try @readings.swap_remove(id)
   @grouping.remove(id, reading.entry)
@@ -171,7 +177,7 @@ pub fn TolerantMap.regroup(edit self, tolerance: [F64]) -> List<Placement> fails
 
   claim succeeds == (is_tolerance(tolerance) and tolerance.size == (old self).tolerance().size)
   claim if fails { identical(self, old self) } else { identical(@tolerance(), tolerance) }
-  claim have_same_contents(@readings, old @readings)
+  claim have_same_contents(@readings, old @readings) and @next_id == old @next_id
 
   // The readings are placed oldest first, each by the rule that `insert` follows.
   claim if succeeds { @grouping.comes_from(keys, result, old @grouping.next_id) }
