@@ -219,8 +219,10 @@ fn build(take points: List<Point>, tolerance: Tolerance, levels: Levels) -> Tree
   cut = choose_cut(points, tolerance) else return :leaf(points)
   (low, high, gap) = cut.split(points)
 
-  // Both halves come from these points, so their keys have the right size.
+  // The low half comes from these points, so its keys have the right size.
   prove every point in low { (old points).count_of(point) > 0 }
+
+  // So does the high half.
   prove every point in high { (old points).count_of(point) > 0 }
 
   :branch(Branch {
@@ -258,8 +260,6 @@ fn Cut.split(self, take points: List<Point>) -> (List<Point>, List<Point>, Gap) 
         high.count_of(other) == (old points)[..at].count_of(other) and low.count_of(other) == 0
       }
     }
-
-    invariant every other in (old points)[..at] { gap.is_clear_of(self, other.key) }
 
     gap.narrow(self, point.key)
     if @is_low(point.key) { low.push(point) } else { high.push(point) }

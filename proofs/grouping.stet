@@ -37,6 +37,7 @@ pub proof fn one_more_placed(
   prove every at, earlier in placements {
     now.calls_for(earlier, keys[at], id_after(placements[..at], first_id))
   } by {
+    // Such a key only sees ids below the one that was next at its turn.
     still_called_for(was, now, earlier, keys[at], id_after(placements[..at], first_id))
   }
 }
