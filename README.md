@@ -49,6 +49,7 @@ A key that isn't finite, or has the wrong number of components, fails with a `Ke
 - Two keys are **within tolerance** if no component differs by more than its tolerance. A tolerance of 0 asks for equal numbers.
 - Their **distance** is the largest of each component's gap divided by its tolerance, so components may have different units. Equal distances go to the older representative.
 - Both are worked out in F64, as `is_near` is. So 1.1 is not within 0.1 of 1.0, since those floats differ by 0.10000000000000009. Leave a little room if a gap may equal the tolerance.
+- Nor is a tie in decimals always a tie in F64. A key of 0.3 is nearer to 0.1 than to 0.5, whichever is older. If that matters, give keys in whole units, such as tenths.
 
 ## What's proved
 - Every reading lies within tolerance of its representative, and no two representatives lie within tolerance of each other. That holds after any inserts, withdrawals and regroupings.
@@ -70,8 +71,12 @@ A key that isn't finite, or has the wrong number of components, fails with a `Ke
 ### What's only tested
 - Other types of value: records that own memory, and a type that can't be copied. The tests compare the map with a slow model (tests/model.tests).
 - Which error a refusal gives, and its message.
-- That the tree stays shallow for ordinary keys. No speed is proved.
+- That the tree stays shallow for ordinary keys, and that a lookup reads little of it where groups of keys lie more than a tolerance apart. No speed is proved.
 - That a new project can add the package, and release and run the example above (test/importer.sh).
 
 ## Speed
-Representatives are kept in a k-d tree that rebalances itself. In test/benchmark.stet, with a million readings of 1 to 16 components, an insert takes about 0.2 to 4 µs and a lookup up to about 1.5 µs. It's slower if many components each vary by only a few tolerances: about 20 µs an insert for 50,000 such keys of 64 components. Keys that each stand out in a different component are slower still, at about 3 ms for 1,000 of them. Beyond about 1,000 of those, the tree stops growing deeper, and a lookup may compare the rest one by one.
+Representatives are kept in a k-d tree that rebalances itself. In test/benchmark.stet, with up to a million readings of 1 to 16 components, an insert takes about 0.1 to 10 µs on average and a lookup up to about 1.5 µs. Now and then one insert or withdrawal rebuilds the whole tree, which takes about 0.3 s for a million entries.
+
+Two kinds of key are much slower:
+- **Many components, each spread evenly over only a few tolerances.** A lookup then compares much of the map, so filling it can take time that grows with the square of its size. With 16 components that span 4 tolerances, a lookup among 170,000 entries takes about 200 µs. With 32 that span 2, one among 14,000 takes about 450 µs.
+- **Keys that each stand out in a different component.** An insert takes about 3 to 4 ms among 1,000 of them. Beyond that the tree stops growing deeper, and a lookup may compare the rest one by one.
