@@ -79,4 +79,4 @@ Representatives are kept in a k-d tree that rebalances itself. In test/benchmark
 
 Two kinds of key are much slower:
 - **Many components, each spread evenly over only a few tolerances.** A lookup then compares much of the map, so filling it can take time that grows with the square of its size. With 16 components that span 4 tolerances, a lookup among 170,000 entries takes about 200 µs. With 32 that span 2, one among 14,000 takes about 450 µs.
-- **Keys that each stand out in a different component.** An insert takes about 3 to 4 ms among 1,000 of them. Beyond that the tree stops growing deeper, and a lookup may compare the rest one by one.
+- **Keys that each stand out in a different component.** An insert takes about 3 ms among 1,000 of them. Beyond that the tree stops growing deeper, and a lookup may compare the rest one by one.

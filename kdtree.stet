@@ -281,13 +281,17 @@ fn choose_cut(points: [Point], tolerance: Tolerance) -> Cut? {
   for axis, limit in tolerance.limits {
     var values = sample(points, axis)
     values.sort()
+
+    // The values in this range would search both sides of a gap. It only moves up, as the gap does.
+    var near_start = 0, near_end = 0
     for i in 1..values.size {
       (below, above) = (values[i - 1], values[i])
       if not (below < above) { continue }
 
       gap = Gap { below, above }
-      score = values[i..].count(x => gap.hides_low(x, limit)) * i
-        + values[..i].count(x => gap.hides_high(x, limit)) * (values.size - i)
+      while near_start < i and gap.hides_high(values[near_start], limit) { near_start += 1 }
+      while near_end < values.size and not gap.hides_low(values[near_end], limit) { near_end += 1 }
+      score = near_start * (values.size - i) + (values.size - near_end) * i
       if score > best_score {
         (best, best_score) = (Cut { axis, at: between(below, above) }, score)
       }
