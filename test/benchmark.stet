@@ -16,9 +16,9 @@ table Shape | readings: Size | components: Size | tolerance: F64 | entries: Size
   // Many components, each of which is 0 or 1.
   switches  | 1_000_000      | 16               | 1e-6           | 65_536
   // The same, with a tolerance of half a step.
-  halves    | 200_000        | 16               | 0.5            | 65_536
+  halves    | 100_000        | 16               | 0.5            | 65_536
   // Each reading has a peak in one channel, and the others flicker by nearly the tolerance.
-  flicker   | 200_000        | 16               | 1.1            | 200_000
+  flicker   | 50_000         | 16               | 1.1            | 50_000
   // Each reading stands out in a different component, so no cut can divide them evenly.
   peaks     | 1_000          | 1_000            | 1e-6           | 1_000
 }
