@@ -19,6 +19,10 @@ table Shape | readings: Size | components: Size | tolerance: F64 | entries: Size
   halves    | 100_000        | 16               | 0.5            | 65_536
   // Each reading has a peak in one channel, and the others flicker by nearly the tolerance.
   flicker   | 50_000         | 16               | 1.1            | 50_000
+  // After the first two, each reading lies between them, and its largest shares differ.
+  between   | 100_000        | 16               | 4.0            | 2
+  // The same, but exactly midway in the component that has the largest share.
+  midway    | 100_000        | 16               | 4.0            | 2
   // Each reading stands out in a different component, so no cut can divide them evenly.
   peaks     | 1_000          | 1_000            | 1e-6           | 1_000
 }
@@ -32,10 +36,15 @@ fn key_for(shape: Shape, n: Int, edit rng: random.Rng) -> List<F64> {
       :scattered => rng.float()
       :switches | :halves => F64((n >> axis) & 1)
       :flicker => F64(if axis == n % 16 { 10 * (n + 1) } else { rng.below(2) })
+      :between | :midway if axis > 0 => F64(rng.below(3))
+      :between | :midway if n < 2 => F64(6 * n)
+      :between => 2.5
+      :midway => 3.0
       :peaks => if axis == n { 1.0 } else { 0.0 }
     }
 
-    level + rng.float() * 1e-9
+    // Noise would break the ties.
+    if shape is :midway { level } else { level + rng.float() * 1e-9 }
   })
 }
 
