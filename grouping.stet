@@ -4,7 +4,7 @@ part proofs/grouping
 
 import ./ids { EntryId, ReadingId }
 import ./kdtree { Point, Tree, max_height }
-import ./tolerance { Tolerance, is_key, is_within }
+import ./tolerance { Tolerance, is_key, is_largest_first, is_within, largest_share_decides }
 
 // A fixed representative, and the readings that have joined it.
 pub type Entry { pub readonly representative: List<F64>, members: Set<ReadingId> }
@@ -84,16 +84,43 @@ pub fn Grouping.eligible(self, key: [F64]) -> List<EntryId> {
   ids
 }
 
-fn Grouping.sort_best_first(self, edit ids: [EntryId], key: [F64]) {
+fn Grouping.sort_best_first(self, edit ids: List<EntryId>, key: [F64]) {
   proved require every id in ids { @is_eligible(id, key) }
 
-  claim every id: EntryId { ids.count_of(id) == (old ids).count_of(id) }
-  claim every j in 0..ids.size {
-    every i in 0..j { ids[i] == ids[j] or @beats(ids[i], ids[j], key) }
-  }
+  claim @is_best_first(ids, old ids, key)
 
-  ids.sort_by(id => (@tolerance.distance(key, @entries[id].representative), id))
-  prove every id in ids { @is_eligible(id, key) }
+  // A whole distance costs up to ten times what its largest share does, and only a tie needs it.
+  if ids.size > 1 {
+    ids = @by_largest_share(ids, key) else @by_distance(ids, key)
+  }
+}
+
+// Returns none if two entries have the same largest share.
+fn Grouping.by_largest_share(self, ids: [EntryId], key: [F64]) -> List<EntryId>? {
+  proved require every id in ids { @is_eligible(id, key) }
+
+  claim if result is some(ranked) { @is_best_first(ranked, ids, key) }
+
+  var pairs = ids.map(id => (@tolerance.largest_share(key, @entries[id].representative), id))
+  pairs.sort()
+  if not every i in 1..pairs.size { pairs[i - 1].0 < pairs[i].0 } { return none }
+
+  proof rising_shares_are_best_first(self, pairs, key)
+  pairs.map(pair => pair.1)
+}
+
+fn Grouping.by_distance(self, ids: [EntryId], key: [F64]) -> List<EntryId> {
+  proved require every id in ids { @is_eligible(id, key) }
+
+  claim @is_best_first(result, ids, key)
+
+  var pairs = ids.map(id => (@tolerance.distance(key, @entries[id].representative), id))
+  proof pairs_can_be_sorted(pairs)
+
+  // The prover doesn't know what order a plain `sort` gives to lists of floats.
+  pairs.sort_with((a, b) => a < b)
+  proof pairs_are_best_first(self, pairs, key)
+  pairs.map(pair => pair.1)
 }
 
 // Puts a new reading in the nearest eligible entry, or else in a new one.
@@ -181,6 +208,13 @@ pub spec fn Grouping.beats(self, a: EntryId, b: EntryId, key: [F64]) -> Bool {
   to_a = @tolerance.distance(key, @entries[a].representative)
   to_b = @tolerance.distance(key, @entries[b].representative)
   to_a < to_b or (to_a == to_b and a < b)
+}
+
+// Whether one list has the same entries as another, with the best first.
+spec fn Grouping.is_best_first(self, ranked: [EntryId], ids: [EntryId], key: [F64]) -> Bool {
+  (every id: EntryId { ranked.count_of(id) == ids.count_of(id) }) and every j in 0..ranked.size {
+    every i in 0..j { ranked[i] == ranked[j] or @beats(ranked[i], ranked[j], key) }
+  }
 }
 
 // Whether an entry is eligible, and had been begun when `next_id` was the next entry's id.

@@ -1,5 +1,7 @@
 // Says which keys are acceptable, which of them count as close, and how far apart two of them are.
 
+part proofs/tolerance
+
 // Why a key was refused. Components are counted from 0.
 pub type KeyError = wrong_size(Sizes) | not_finite(Int)
 
@@ -72,28 +74,54 @@ pub fn Tolerance.covers(self, a: [F64], b: [F64]) -> Bool {
   true
 }
 
-// Returns the largest share of its limit that any component's gap takes up, for two keys that lie
-// within tolerance of each other. Shares have no unit, so meters can be weighed against degrees.
-pub fn Tolerance.distance(self, a: [F64], b: [F64]) -> F64 {
+// Returns the share of its limit that each component's gap takes up, largest first. Of two such
+// lists, the lesser is the nearer. Shares have no unit, so meters can be weighed against degrees.
+pub fn Tolerance.distance(self, a: [F64], b: [F64]) -> List<F64> {
   require a.size == @limits.size, b.size == @limits.size
 
-  claim result >= 0.0
-  claim every axis, limit in @limits {
-    limit == 0.0 or not ((a[axis] - b[axis]).abs() / limit > result)
+  claim if is_within(@limits, a, b) {
+    is_permutation(result, shares_of(@limits, a, b)) and is_largest_first(result)
   }
 
-  claim result == 0.0
-    or any axis, limit in @limits { limit != 0.0 and result == (a[axis] - b[axis]).abs() / limit }
+  var shares = List.filled_by(@limits.size, axis => share(a[axis], b[axis], @limits[axis]))
+  prove if is_within(@limits, a, b) {
+    every x in shares { x >= 0.0 }
+  }
+
+  shares.sort_with((x, y) => x > y)
+  prove if is_within(@limits, a, b) {
+    every x in shares { x >= 0.0 }
+  }
+
+  shares
+}
+
+// Returns the first share of a distance, without the cost of sorting them.
+pub fn Tolerance.largest_share(self, a: [F64], b: [F64]) -> F64 {
+  require a.size == @limits.size, b.size == @limits.size
+
+  claim if is_within(@limits, a, b) { is_largest_of(result, shares_of(@limits, a, b)) }
 
   var largest = 0.0
   for axis, limit in @limits {
-    // Such keys are equal wherever the limit is 0.
-    if limit == 0.0 { continue }
-    share = (a[axis] - b[axis]).abs() / limit
-    if share > largest { largest = share }
+    invariant if is_within(@limits, a, b) {
+      every i in 0..axis { shares_of(@limits, a, b)[i] <= largest }
+    }
+
+    invariant if is_within(@limits, a, b) {
+      (axis == 0 and largest == 0.0) or any i in 0..axis { shares_of(@limits, a, b)[i] == largest }
+    }
+
+    next = share(a[axis], b[axis], limit)
+    if next > largest { largest = next }
   }
 
   largest
+}
+
+// Keys that lie within tolerance are equal wherever the limit is 0.
+fn share(x: F64, y: F64, limit: F64) -> F64 {
+  if limit == 0.0 { 0.0 } else { (x - y).abs() / limit }
 }
 
 // The package's claims are written in terms of these definitions.
@@ -110,4 +138,28 @@ pub spec fn is_within(limits: [F64], a: [F64], b: [F64]) -> Bool {
   a.size == limits.size
     and b.size == limits.size
     and every axis, limit in limits { a[axis] - b[axis] <= limit and b[axis] - a[axis] <= limit }
+}
+
+// Each component's gap divided by its limit, or 0 where the limit is 0.
+pub spec fn shares_of(limits: [F64], a: [F64], b: [F64]) -> [F64] {
+  require a.size == limits.size, b.size == limits.size
+
+  claim result.size == limits.size
+  claim if is_tolerance(limits) and is_within(limits, a, b) {
+    every x in result { x >= 0.0 }
+  }
+
+  range_list(0, limits.size).map(axis => {
+    if limits[axis] == 0.0 { 0.0 } else { (a[axis] - b[axis]).abs() / limits[axis] }
+  })
+}
+
+pub spec fn is_largest_first(shares: [F64]) -> Bool {
+  every j in 0..shares.size {
+    every i in 0..=j { shares[i] >= shares[j] }
+  }
+}
+
+pub spec fn is_largest_of(largest: F64, shares: [F64]) -> Bool {
+  (every x in shares { x <= largest }) and any x in shares { x == largest }
 }

@@ -36,7 +36,7 @@ test "a limit of 0 asks for equal numbers" {
   tolerance = Tolerance.new([0.0, 2.0])
   expect tolerance.covers([0.0, 1.0], [-0.0, 2.0])
   expect not tolerance.covers([0.0, 1.0], [5e-324, 1.0])
-  expect tolerance.distance([0.0, 1.0], [-0.0, 2.0]) == 0.5
+  expect tolerance.distance([0.0, 1.0], [-0.0, 2.0]) == [0.5, 0.0]
 }
 
 test "a gap that's too large for a float is outside any tolerance" {
@@ -49,9 +49,10 @@ test "within tolerance means what is_near does" (a: F64, b: F64, limit: F64) {
   expect Tolerance.new([limit.abs()]).covers([a], [b]) == a.is_near(b, limit.abs())
 }
 
-test "the distance is the largest share of a limit" {
+test "a distance is each gap's share of its limit, largest first" {
   tolerance = Tolerance.new([1.0, 100.0])
-  expect tolerance.distance([0.0, 0.0], [0.5, 25.0]) == 0.5
-  expect tolerance.distance([0.0, 0.0], [0.5, -75.0]) == 0.75
-  expect tolerance.distance([3.0, 4.0], [3.0, 4.0]) == 0.0
+  expect tolerance.distance([0.0, 0.0], [0.5, 25.0]) == [0.5, 0.25]
+  expect tolerance.distance([0.0, 0.0], [0.5, -75.0]) == [0.75, 0.5]
+  expect tolerance.distance([3.0, 4.0], [3.0, 4.0]) == [0.0, 0.0]
+  expect tolerance.largest_share([0.0, 0.0], [0.5, -75.0]) == 0.75
 }

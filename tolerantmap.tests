@@ -8,6 +8,13 @@ fn map_of(tolerance: F64, keys: [F64]) -> TolerantMap<Int> {
   map
 }
 
+// Each key begins an entry, so the entries' ids are the keys' positions.
+fn map_with_entries(tolerance: [F64], keys: [List<F64>]) -> TolerantMap<Int> {
+  var map = TolerantMap<Int>.new(tolerance)
+  for at, key in keys { expect map.insert(key, at).outcome == :created }
+  map
+}
+
 test "readings that differ in their last digits share an entry, and are kept as they were given" {
   var map = TolerantMap<Text>.new([1e-9])
   first = map.insert([0.1 + 0.2], "summed")
@@ -47,6 +54,55 @@ test "gaps are weighed by each component's tolerance" {
   by_length = map.insert([-0.75, 0.0], 0)
   by_share = map.insert([0.5, 50.0], 1)
   expect map.eligible([0.0, 0.0]) == [by_share.entry, by_length.entry]
+}
+
+test "where the largest shares tie, the second largest decide" {
+  var map = map_with_entries([2.0, 2.0], [[0.0, 0.0], [4.0, 2.0]])
+  expect map.find([2.0, 2.0]) == EntryId(1)
+  expect map.insert([2.0, 2.0], 2)
+    == Placement { reading: 2, entry: 1, outcome: :ambiguous([1, 0]) }
+
+  map = map_with_entries([1.0, 1.0], [[0.9, 0.9], [0.9, -0.2]])
+  expect map.insert([0.0, 0.0], 2)
+    == Placement { reading: 2, entry: 1, outcome: :ambiguous([1, 0]) }
+}
+
+test "equal shares go to the older representative, whichever components they came from" {
+  keys: List<List<F64>> = [[2.0, 10.0], [-1.0, -20.0]]
+  var map = map_with_entries([2.0, 20.0], if each(false, true) { keys.reversed() } else { keys })
+  expect map.insert([0.0, 0.0], 2)
+    == Placement { reading: 2, entry: 0, outcome: :ambiguous([0, 1]) }
+}
+
+test "the last share can decide" {
+  map = map_with_entries([4.0, 4.0, 4.0], [[4.0, 2.0, 1.0], [0.0, -4.0, 2.0]])
+  expect map.find([0.0, 0.0, 0.0]) == EntryId(1)
+}
+
+test "the first difference decides, and not the sum of the shares" {
+  by_second = map_with_entries([10.0, 10.0, 10.0], [[10.0, 7.0, 0.0], [-10.0, 6.0, 6.0]])
+  expect by_second.find([0.0, 0.0, 0.0]) == EntryId(1)
+
+  by_largest = map_with_entries([10.0, 10.0], [[9.0, 0.0], [-8.0, 8.0]])
+  expect by_largest.find([0.0, 0.0]) == EntryId(1)
+}
+
+test "every eligible entry is ranked by its shares, even where a tolerance is 0" {
+  map = map_with_entries(
+    [2.0, 2.0, 0.0],
+    [[2.0, 2.0, 5.0], [-2.0, 1.0, 5.0], [0.0, -2.0, 5.0], [0.0, 0.0, 6.0]],
+  )
+
+  expect map.eligible([0.0, 0.0, 5.0]) == [2, 1, 0]
+}
+
+test "regrouping goes by every share too" {
+  var map = map_with_entries([0.0, 0.0], [[0.0, 0.0], [4.0, 2.0], [2.0, 2.0]])
+  expect map.regroup([2.0, 2.0]) == [
+    Placement { reading: 0, entry: 3, outcome: :created },
+    Placement { reading: 1, entry: 4, outcome: :created },
+    Placement { reading: 2, entry: 4, outcome: :ambiguous([4, 3]) },
+  ]
 }
 
 test "a lookup finds an entry only within tolerance, and adds nothing" {

@@ -83,6 +83,60 @@ proof fn found_once(grouping: Grouping, key: [F64], id: EntryId) {
   }
 }
 
+proof fn rising_shares_are_best_first(grouping: Grouping, pairs: [(F64, EntryId)], key: [F64]) {
+  spec tolerance = grouping.tolerance
+
+  require every (largest, id) in pairs {
+    grouping.is_eligible(id, key)
+      and largest == tolerance.largest_share(key, grouping.entries[id].representative)
+  }
+
+  require every i in 1..pairs.size { pairs[i - 1].0 < pairs[i].0 }
+
+  claim every j in 0..pairs.size {
+    every i in 0..j { grouping.beats(pairs[i].1, pairs[j].1, key) }
+  } by {
+    prove pairs[i].0 < pairs[j].0
+    largest_share_decides(
+      tolerance,
+      key,
+      grouping.entries[pairs[i].1].representative,
+      grouping.entries[pairs[j].1].representative,
+    )
+  }
+}
+
+// No share is a NaN, so `<` orders the distances.
+proof fn pairs_can_be_sorted(pairs: [(List<F64>, EntryId)]) {
+  require every pair in pairs { is_largest_first(pair.0) }
+
+  claim is_strict_weak_order(pairs, (a, b) => a < b)
+}
+
+proof fn pairs_are_best_first(grouping: Grouping, pairs: [(List<F64>, EntryId)], key: [F64]) {
+  require every (distance, id) in pairs {
+    grouping.is_eligible(id, key)
+      and identical(distance, grouping.tolerance.distance(key, grouping.entries[id].representative))
+  }
+
+  require pairs.sorted((a, b) => a < b)
+
+  claim every j in 0..pairs.size {
+    every i in 0..j {
+      pairs[i].1 == pairs[j].1 or grouping.beats(pairs[i].1, pairs[j].1, key)
+    }
+  } by {
+    prove not (pairs[j] < pairs[i])
+    distances_compare(pairs[i].0, pairs[j].0)
+  }
+}
+
+proof fn distances_compare(a: [F64], b: [F64]) {
+  require is_largest_first(a), is_largest_first(b)
+
+  claim a < b or b < a or (a == b and b == a)
+}
+
 proof fn no_repeats(ids: [EntryId]) {
   require every id: EntryId { ids.count_of(id) <= 1 }
 

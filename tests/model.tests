@@ -26,12 +26,13 @@ fn is_within(tolerance: [F64], a: [F64], b: [F64]) -> Bool {
   every axis, limit in tolerance { a[axis].is_near(b[axis], limit) }
 }
 
-fn Model.distance(self, a: [F64], b: [F64]) -> F64 {
+// Lists are compared by their first difference.
+fn Model.distance(self, a: [F64], b: [F64]) -> List<F64> {
   shares = List.filled_by(a.size, axis => {
     if a[axis] == b[axis] { 0.0 } else { (a[axis] - b[axis]).abs() / @tolerance[axis] }
   })
 
-  shares.max() else panic("a key has a component")
+  shares.sorted().reversed()
 }
 
 fn Model.eligible(self, key: [F64]) -> List<EntryId> {
