@@ -56,6 +56,8 @@ A key that isn't finite, or has the wrong number of components, fails with a `Ke
 - Every reading lies within tolerance of its representative, and no two representatives lie within tolerance of each other. That holds after any inserts, withdrawals and regroupings.
 - Each reading in the map belongs to exactly one entry, and no entry is empty.
 - An inserted reading joins the nearest representative within tolerance, or the older of two as near, and becomes a new one only if there's none. The outcome is `:ambiguous` exactly when several were eligible, and lists them all. `find` and `eligible` rank entries in the same way.
+- Every component counts toward nearest, and age decides only between representatives whose shares, taken largest first, are all equal. Neither `insert` nor `regroup` puts a reading with a representative when another eligible one is as near in every component and nearer in one, by their shares.
+- Listing the components in another order, in the tolerance and both keys alike, changes neither whether two keys are within tolerance nor their shares, taken largest first.
 - `regroup` places the readings oldest first, each by that same rule, among the entries that the readings before it began. The list that it returns has every reading once, with the entry that it's now in and every ambiguity.
 - `insert` keeps the key and value as given, and `withdraw` hands them back. Neither moves a representative or changes another reading. `regroup` keeps every reading's id, key and value.
 - No id is used twice. A later reading or entry has a larger id, and the id of a withdrawn reading or a dissolved entry never finds anything again, whatever calls follow.
@@ -71,6 +73,7 @@ A key that isn't finite, or has the wrong number of components, fails with a `Ke
 
 ### What's only tested
 - Other types of value: records that own memory, and a type that can't be copied. The tests compare the map with a slow model (tests/model.tests).
+- That a whole map gives the same groups and rankings when its components are listed in another order (tests/nearest.tests). The proof is about one pair of keys.
 - Which error a refusal gives, and its message.
 - That the tree stays shallow for ordinary keys, and that a lookup reads little of it where groups of keys lie more than a tolerance apart. No speed is proved.
 - That a new project can add the package, and release and run the example above (test/importer.sh).

@@ -4,7 +4,10 @@ part proofs/grouping
 
 import ./ids { EntryId, ReadingId }
 import ./kdtree { Point, Tree, max_height }
-import ./tolerance { Tolerance, is_key, is_largest_first, is_within, largest_share_decides }
+import ./tolerance {
+  Tolerance, are_smaller, every_component_counts, is_key, is_largest_first, is_within,
+  largest_share_decides, shares_of,
+}
 
 // A fixed representative, and the readings that have joined it.
 pub type Entry { pub readonly representative: List<F64>, members: Set<ReadingId> }
@@ -210,6 +213,17 @@ pub spec fn Grouping.beats(self, a: EntryId, b: EntryId, key: [F64]) -> Bool {
   to_a < to_b or (to_a == to_b and a < b)
 }
 
+// Whether two entries are both eligible, and the first is as near in every component and nearer in
+// one. This doesn't depend on how distances are compared.
+pub spec fn Grouping.dominates(self, a: EntryId, b: EntryId, key: [F64]) -> Bool {
+  @is_eligible(a, key)
+    and @is_eligible(b, key)
+    and are_smaller(
+      shares_of(@tolerance.limits, key, @entries[a].representative),
+      shares_of(@tolerance.limits, key, @entries[b].representative),
+    )
+}
+
 // Whether one list has the same entries as another, with the best first.
 spec fn Grouping.is_best_first(self, ranked: [EntryId], ids: [EntryId], key: [F64]) -> Bool {
   (every id: EntryId { ranked.count_of(id) == ids.count_of(id) }) and every j in 0..ranked.size {
@@ -281,6 +295,31 @@ pub proof fn no_older_entry_is_passed_over(
           and placement.outcome is :ambiguous(ids)
           and ids.has(older)
       }
+    }
+  }
+}
+
+// No entry that a key could have joined dominates the one that it did. `insert` and `regroup` both
+// claim that their placements are called for.
+pub proof fn no_dominating_entry_is_passed_over(
+  grouping: Grouping,
+  placement: Placement,
+  key: [F64],
+  next_id: Int,
+) {
+  require grouping.calls_for(placement, key, next_id)
+
+  claim every other: EntryId {
+    if Int(other) < next_id { not grouping.dominates(other, placement.entry, key) }
+  } by {
+    if grouping.dominates(other, placement.entry, key) {
+      every_component_counts(
+        grouping.tolerance,
+        key,
+        grouping.entries[other].representative,
+        grouping.entries[placement.entry].representative,
+      )
+      prove not grouping.beats(placement.entry, other, key)
     }
   }
 }

@@ -163,3 +163,63 @@ pub spec fn is_largest_first(shares: [F64]) -> Bool {
 pub spec fn is_largest_of(largest: F64, shares: [F64]) -> Bool {
   (every x in shares { x <= largest }) and any x in shares { x == largest }
 }
+
+// Whether some shares are as small as others in every component, and smaller in one.
+pub spec fn are_smaller(xs: [F64], ys: [F64]) -> Bool {
+  xs.size == ys.size
+    and (every axis in 0..xs.size { xs[axis] <= ys[axis] })
+    and any axis in 0..xs.size { xs[axis] < ys[axis] }
+}
+
+// A representative that's as near in every component, and nearer in one, is the nearer.
+pub proof fn every_component_counts(tolerance: Tolerance, key: [F64], a: [F64], b: [F64]) {
+  spec limits = tolerance.limits
+
+  require is_within(limits, key, a), is_within(limits, key, b)
+
+  claim if are_smaller(shares_of(limits, key, a), shares_of(limits, key, b)) {
+    tolerance.distance(key, a) < tolerance.distance(key, b)
+  } by {
+    smaller_shares_sort_first(
+      shares_of(limits, key, a),
+      shares_of(limits, key, b),
+      tolerance.distance(key, a),
+      tolerance.distance(key, b),
+    )
+  }
+}
+
+// Listing the components in another order changes neither what's within tolerance nor how far.
+pub proof fn component_order_is_ignored(
+  tolerance: Tolerance,
+  reordered: Tolerance,
+  a: [F64],
+  b: [F64],
+  order: [Int],
+) {
+  spec limits = tolerance.limits
+
+  require a.size == limits.size, b.size == limits.size
+  require is_permutation(order, range_list(0, limits.size))
+  require identical(reordered.limits, in_order(limits, order))
+
+  claim is_within(reordered.limits, in_order(a, order), in_order(b, order))
+    == is_within(limits, a, b)
+  claim if is_within(limits, a, b) {
+    reordered.distance(in_order(a, order), in_order(b, order)) == tolerance.distance(a, b)
+  } by {
+    spec shares = shares_of(limits, a, b)
+    spec moved = shares_of(reordered.limits, in_order(a, order), in_order(b, order))
+    prove is_within(reordered.limits, in_order(a, order), in_order(b, order))
+    prove identical(moved, in_order(shares, order))
+    reordering_keeps_items(shares, order)
+    same_shares_sort_alike(
+      moved,
+      shares,
+      reordered.distance(in_order(a, order), in_order(b, order)),
+      tolerance.distance(a, b),
+    )
+  }
+}
+
+spec fn in_order(xs: [F64], order: [Int]) -> [F64] { order.map(axis => xs.get(axis) else 0.0) }

@@ -185,3 +185,18 @@ test "it agrees with the model over a long run" {
   for id in pair.map.reading_ids() { pair.withdraw(id) }
   pair.expect_same_contents()
 }
+
+// std sorts a list of more than 20 items in another way.
+test "it agrees with the model when dozens of entries are eligible, and most of them tie" {
+  var pair = Pair.new(List.filled(6, 3.0))
+  for corner in 0..64 {
+    pair.insert(List.filled_by(6, axis => F64(4 * ((corner >> axis) & 1))))
+  }
+
+  expect pair.map.eligible(List.filled(6, 2.0)).size == 64
+
+  var rng = random.new(6)
+  for _ in 0..40 { pair.insert(List.filled_by(6, _ => F64(1 + rng.below(3)))) }
+  pair.regroup([3.0, 2.0, 3.0, 3.5, 3.0, 2.0])
+  pair.expect_same_contents()
+}
