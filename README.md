@@ -45,12 +45,15 @@ demo/main.stet is a longer example, which you can try with `stet run demo/main.s
 
 A key that isn't finite, or has the wrong number of components, fails with a `KeyError`, and a bad tolerance fails with a `ToleranceError`.
 
+**An id means something only in its own map.** Ids are plain counts and aren't tagged, so withdrawing another map's id removes whichever reading has that number.
+
 ## Close and nearest
 - Two keys are **within tolerance** if no component differs by more than its tolerance. A tolerance of 0 asks for equal numbers.
 - Each component has a **share**, which is its gap divided by its tolerance, or 0 where the tolerance is 0. So components may have different units.
 - To tell which of two representatives is **nearer**, compare their largest shares, then their second largest, and so on, whichever components those came from. The first difference decides, and the smaller is nearer. With a tolerance of [2, 2], the key [2, 2] is nearer to [4, 2] (shares 1 and 0) than to [0, 0] (1 and 1). If all the shares are equal, the older representative wins.
 - Gaps and shares are worked out in F64, as `is_near` is. So 1.1 is not within 0.1 of 1.0, since those floats differ by 0.10000000000000009. Leave a little room if a gap may equal the tolerance.
-- Nor is a tie in decimals always a tie in F64. A key of 0.3 is nearer to 0.1 than to 0.5, whichever is older. If that matters, give keys in whole units, such as tenths.
+- Nor is a tie in decimals always a tie in F64. A key of 0.3 is nearer to 0.1 than to 0.5, whichever is older.
+- Keys in whole units cure both the missed neighbors and the ties, since F64 subtracts whole numbers exactly, up to 2^53. For tenths, give each component as `(x * 10.0).round()`, and the tolerance in tenths too. Then 1.0 and 1.1 become 10 and 11, which are within a tolerance of 1. And 0.3 becomes 3, which is equally near to 1 and 5, so it joins the older.
 
 ## What's proved
 - Every reading lies within tolerance of its representative, and no two representatives lie within tolerance of each other. That holds after any inserts, withdrawals and regroupings.

@@ -105,6 +105,18 @@ test "regrouping goes by every share too" {
   ]
 }
 
+test "keys in whole tenths cure the neighbors and the ties that decimals miss" {
+  expect map_of(0.1, [1.0]).find([1.1]) is none
+  expect map_of(0.25, [0.5, 0.1]).eligible([0.3]) == [1, 0]
+
+  for n in 0..1000 {
+    tenths = List.filled_by(5, i => (F64(n + i) / 10.0 * 10.0).round())
+    expect map_of(1.0, [tenths[0]]).find([tenths[1]]) == EntryId(0)
+    expect map_of(2.0, [tenths[0], tenths[4]]).eligible([tenths[2]]) == [0, 1]
+    expect map_of(2.0, [tenths[4], tenths[0]]).eligible([tenths[2]]) == [0, 1]
+  }
+}
+
 test "a lookup finds an entry only within tolerance, and adds nothing" {
   map = map_of(1.0, [0.0])
   expect map.find([-1.0]) == EntryId(0) and map.find([1.5]) is none
@@ -126,6 +138,11 @@ test "a withdrawn reading is handed back once" {
   expect map.withdraw(1) == Reading { key: [0.5], value: 1, entry: 0 }
   expect map.withdraw(1) is none and map.withdraw(-1) is none and map.reading(1) is none
   expect map.readings_of(0).map(reading => reading.value) == [0, 2, 3]
+}
+
+test "withdrawing another map's id removes whichever reading has that number" {
+  var map = map_of(1.0, [0.0]), other = map_of(1.0, [])
+  expect map.withdraw(other.insert([9.0], 9).reading) == Reading { key: [0.0], value: 0, entry: 0 }
 }
 
 test "a representative stays put when the reading that it came from is withdrawn" {
