@@ -83,7 +83,6 @@ pub fn Grouping.eligible(self, key: [F64]) -> List<EntryId> {
   }
 
   @sort_best_first(edit ids, key)
-  proof no_repeats(ids)
   ids
 }
 

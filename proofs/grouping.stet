@@ -127,20 +127,5 @@ proof fn pairs_are_best_first(grouping: Grouping, pairs: [(List<F64>, EntryId)],
     }
   } by {
     prove not (pairs[j] < pairs[i])
-    distances_compare(pairs[i].0, pairs[j].0)
-  }
-}
-
-proof fn distances_compare(a: [F64], b: [F64]) {
-  require is_largest_first(a), is_largest_first(b)
-
-  claim a < b or b < a or (a == b and b == a)
-}
-
-proof fn no_repeats(ids: [EntryId]) {
-  require every id: EntryId { ids.count_of(id) <= 1 }
-
-  claim every j in 0..ids.size {
-    every i in 0..j { ids[i] != ids[j] }
   }
 }

@@ -9,7 +9,10 @@ pub proof fn largest_share_decides(tolerance: Tolerance, key: [F64], a: [F64], b
     tolerance.distance(key, a) < tolerance.distance(key, b)
   }
 
+  // The largest share is the first of its distance.
   prove tolerance.largest_share(key, a) == tolerance.distance(key, a)[0]
+
+  // So is the other's, and the first difference decides.
   prove tolerance.largest_share(key, b) == tolerance.distance(key, b)[0]
 }
 
@@ -28,6 +31,7 @@ proof fn smaller_shares_sort_first(xs: [F64], ys: [F64], sorted_xs: [F64], sorte
   }
 
   prove every i in 0..xs.size { sorted_xs[i] <= sorted_ys[i] } by {
+    // More than i of the xs reach this share, so more than i of the ys do.
     counts_compare(xs, ys, sorted_xs[i])
     count_passes(sorted_xs, sorted_xs[i], i)
     count_passes(sorted_ys, sorted_xs[i], i)
@@ -38,20 +42,14 @@ proof fn smaller_shares_sort_first(xs: [F64], ys: [F64], sorted_xs: [F64], sorte
       any i in 0..xs.size { sorted_xs[i] < sorted_ys[i] }
     }
   } by {
+    // Fewer xs than ys reach this share, so the lists differ just past the xs that do.
     counts_compare(xs, ys, ys[axis])
     count_passes(sorted_xs, ys[axis], count_from(xs, ys[axis]))
     count_passes(sorted_ys, ys[axis], count_from(xs, ys[axis]))
   }
-
-  less_somewhere(sorted_xs, sorted_ys)
 }
 
-proof fn less_somewhere(xs: [F64], ys: [F64]) {
-  require are_smaller(xs, ys)
-
-  claim xs < ys
-}
-
+// How many shares reach a floor. Sorting doesn't change that.
 spec fn count_from(shares: [F64], floor: F64) -> Int { shares.count(x => x >= floor) }
 
 proof fn counts_compare(xs: [F64], ys: [F64], floor: F64) {
@@ -74,8 +72,6 @@ proof fn reordering_keeps_items(xs: [F64], order: [Int]) {
   require is_permutation(order, range_list(0, xs.size))
 
   claim is_permutation(in_order(xs, order), xs)
-
-  prove identical(in_order(xs, range_list(0, xs.size)), xs)
 }
 
 proof fn same_shares_sort_alike(xs: [F64], ys: [F64], sorted_xs: [F64], sorted_ys: [F64]) {
@@ -85,9 +81,9 @@ proof fn same_shares_sort_alike(xs: [F64], ys: [F64], sorted_xs: [F64], sorted_y
 
   claim sorted_xs == sorted_ys
 
-  prove sorted_xs.size == xs.size and sorted_ys.size == ys.size and xs.size == ys.size
   prove every floor: F64 { count_from(sorted_xs, floor) == count_from(sorted_ys, floor) }
   prove every i in 0..xs.size { sorted_xs[i] == sorted_ys[i] } by {
+    // Each list's share here is reached by more than i of the other's, so neither is larger.
     count_passes(sorted_xs, sorted_xs[i], i)
     count_passes(sorted_ys, sorted_xs[i], i)
     count_passes(sorted_xs, sorted_ys[i], i)
