@@ -84,6 +84,8 @@ pub fn Tolerance.distance(self, a: [F64], b: [F64]) -> List<F64> {
   }
 
   var shares = List.filled_by(@limits.size, axis => share(a[axis], b[axis], @limits[axis]))
+
+  // No share is a NaN, so they can be sorted.
   prove if is_within(@limits, a, b) {
     every x in shares { x >= 0.0 }
   }
@@ -112,8 +114,7 @@ pub fn Tolerance.largest_share(self, a: [F64], b: [F64]) -> F64 {
       (axis == 0 and largest == 0.0) or any i in 0..axis { shares_of(@limits, a, b)[i] == largest }
     }
 
-    next = share(a[axis], b[axis], limit)
-    if next > largest { largest = next }
+    largest = max(largest, share(a[axis], b[axis], limit))
   }
 
   largest
@@ -222,4 +223,5 @@ pub proof fn component_order_is_ignored(
   }
 }
 
+// Every axis of a permutation is in range, so the default is never used.
 spec fn in_order(xs: [F64], order: [Int]) -> [F64] { order.map(axis => xs.get(axis) else 0.0) }
