@@ -84,6 +84,8 @@ A key that isn't finite, or has the wrong number of components, fails with a `Ke
 ## Speed
 Representatives are kept in a k-d tree that rebalances itself. In test/benchmark.stet, with up to a million readings of 1 to 16 components, an insert takes about 0.1 to 10 µs on average and a lookup up to about 1.5 µs. Now and then one insert or withdrawal rebuilds the whole tree, which takes about 0.3 s for a million entries.
 
+When two eligible representatives tie in their largest share, the shares of all the eligible ones are sorted. With two or three components that costs little. Otherwise it adds about 0.2 µs for each eligible entry with 16 components, and 3 µs with 256.
+
 Two kinds of key are much slower:
 - **Many components, each spread evenly over only a few tolerances.** A lookup then compares much of the map, so filling it can take time that grows with the square of its size. With 16 components that span 4 tolerances, a lookup among 170,000 entries takes about 200 µs. With 32 that span 2, one among 14,000 takes about 450 µs.
 - **Keys that each stand out in a different component.** An insert takes about 3 ms among 1,000 of them. Beyond that the tree stops growing deeper, and a lookup may compare the rest one by one.
