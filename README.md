@@ -59,9 +59,9 @@ A key that isn't finite, or has the wrong number of components, fails with a `Ke
 - Every reading lies within tolerance of its representative, and no two representatives lie within tolerance of each other. That holds after any inserts, withdrawals and regroupings.
 - Each reading in the map belongs to exactly one entry, and no entry is empty.
 - An inserted reading joins the nearest representative within tolerance, or the older of two as near, and becomes a new one only if there's none. The outcome is `:ambiguous` exactly when several were eligible, and lists them all. `find` and `eligible` rank entries in the same way.
+- `regroup` places the readings oldest first, each by that same rule, among the entries that the readings before it began. The list that it returns has every reading once, with the entry that it's now in and every ambiguity.
 - Every component counts toward nearest, and age decides only between representatives whose shares, taken largest first, are all equal. Neither `insert` nor `regroup` puts a reading with a representative when another eligible one is as near in every component and nearer in one, by their shares.
 - Listing the components in another order, in the tolerance and both keys alike, changes neither whether two keys are within tolerance nor their shares, taken largest first.
-- `regroup` places the readings oldest first, each by that same rule, among the entries that the readings before it began. The list that it returns has every reading once, with the entry that it's now in and every ambiguity.
 - `insert` keeps the key and value as given, and `withdraw` hands them back. Neither moves a representative or changes another reading. `regroup` keeps every reading's id, key and value.
 - No id is used twice. A later reading or entry has a larger id, and the id of a withdrawn reading or a dissolved entry never finds anything again, whatever calls follow.
 - `entry_ids` and `reading_ids` list each id once, oldest first, and the counts agree with them. `readings_of` and an entry's `readings()` list exactly that entry's readings, oldest first, and its `size()` counts them.
