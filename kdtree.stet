@@ -7,6 +7,7 @@
 must not panic
 
 import ./ids { EntryId }
+import ./kinds { Span }
 import ./tolerance { Tolerance, is_within }
 
 // These two only affect speed.
@@ -31,7 +32,7 @@ pub type Tree = leaf(List<Point>) | branch(Branch)
 //
 // The count is rounded down to a power of two, and checked on the way down. So a chain of lopsided
 // branches falls due together and is rebuilt once, and not once for each of them.
-pub type Branch { cut: Cut, gap: Gap, low: Tree, high: Tree, edits_left: Int }
+pub type Branch { cut: Cut, spans: Spans, low: Tree, high: Tree, edits_left: Int }
 
 // Divides keys by one component.
 type Cut { axis: Size, at: F64 }
@@ -42,34 +43,23 @@ fn Cut.is_low(self, key: [F64]) -> Bool {
   key[@axis] < @at
 }
 
-// The empty stretch around a cut. In the cut's component, no low point is greater than `below`, and
-// no high point is less than `above`. Removals don't widen it, until the branch is rebuilt.
+// How far the points on each side of a cut extend, in the cut's component. Removals don't shrink
+// these, until the branch is rebuilt.
 //
 // A search measures from these, since a key may be within tolerance of a cut and yet be far from
 // every point beyond it, as 0 and 1 are when the tolerance is 0.5.
-type Gap { below: F64 = -F64.infinity(), above: F64 = F64.infinity() }
-
-// These two subtract just as `covers` does. Comparing an edge with `x + limit` would round another
-// way, and could miss a point.
-fn Gap.hides_low(self, x: F64, limit: F64) -> Bool { x - @below > limit }
-
-fn Gap.hides_high(self, x: F64, limit: F64) -> Bool { @above - x > limit }
+type Spans { low: Span = Span {}, high: Span = Span {} }
 
 // Makes room for a new point, on its side of the cut.
-fn Gap.narrow(edit self, cut: Cut, key: [F64]) {
+fn Spans.widen(edit self, cut: Cut, key: [F64]) {
   proved require cut.axis < key.size
 
-  claim @is_clear_of(cut, key)
+  claim @hold(cut, key)
   claim every other: List<F64> {
-    if (old self).is_clear_of(cut, other) { @is_clear_of(cut, other) }
+    if (old self).hold(cut, other) { @hold(cut, other) }
   }
 
-  x = key[cut.axis]
-  if cut.is_low(key) {
-    if x > @below { @below = x }
-  } else if x < @above {
-    @above = x
-  }
+  if cut.is_low(key) { @low.widen(key[cut.axis]) } else { @high.widen(key[cut.axis]) }
 }
 
 pub fn Tree.new() -> Tree {
@@ -100,29 +90,27 @@ pub fn Tree.search(
     :leaf(points) => for point in points {
       if tolerance.covers(key, point.key) { found.push(point.id) }
     }
-    :branch(Branch { cut, gap, low, high, .. }) => {
+    :branch(Branch { cut, spans, low, high, .. }) => {
       (x, limit) = (key[cut.axis], tolerance.limits[cut.axis])
-      (is_far_above, is_far_below) = (gap.hides_low(x, limit), gap.hides_high(x, limit))
+      (is_low_far, is_high_far) = (spans.low.is_beyond(x, limit), spans.high.is_beyond(x, limit))
 
-      // Rounding never reverses an order, so the points beyond a far edge are far too.
-      prove every point in low.points() {
-        cut.has_below(point.key) and gap.is_clear_of(cut, point.key)
-      }
+      // Rounding never reverses an order, so the points in a far span are far too.
+      prove every point in low.points() { cut.has_below(point.key) and spans.hold(cut, point.key) }
 
       prove every point in high.points() {
-        not cut.has_below(point.key) and gap.is_clear_of(cut, point.key)
+        not cut.has_below(point.key) and spans.hold(cut, point.key)
       }
 
-      prove if is_far_above {
+      prove if is_low_far {
         every point in low.points() { not is_within(tolerance.limits, key, point.key) }
       }
 
-      prove if is_far_below {
+      prove if is_high_far {
         every point in high.points() { not is_within(tolerance.limits, key, point.key) }
       }
 
-      if not is_far_above { low.search(key, tolerance, edit found, levels - 1) }
-      if not is_far_below { high.search(key, tolerance, edit found, levels - 1) }
+      if not is_low_far { low.search(key, tolerance, edit found, levels - 1) }
+      if not is_high_far { high.search(key, tolerance, edit found, levels - 1) }
     }
   }
 }
@@ -141,7 +129,7 @@ pub fn Tree.add(edit self, take point: Point, tolerance: Tolerance, levels: Leve
 
   if edit self is :branch(branch) and branch.edits_left > 1 {
     branch.edits_left -= 1
-    branch.gap.narrow(branch.cut, point.key)
+    branch.spans.widen(branch.cut, point.key)
     if branch.cut.is_low(point.key) {
       branch.low.add(point, tolerance, levels - 1)
     } else {
@@ -217,7 +205,7 @@ fn build(take points: List<Point>, tolerance: Tolerance, levels: Levels) -> Tree
   size = points.size
   if size <= leaf_capacity or levels == 0 { return :leaf(points) }
   cut = choose_cut(points, tolerance) else return :leaf(points)
-  (low, high, gap) = cut.split(points)
+  (low, high, spans) = cut.split(points)
 
   // The low half comes from these points, so its keys have the right size.
   prove every point in low { (old points).count_of(point) > 0 }
@@ -227,15 +215,15 @@ fn build(take points: List<Point>, tolerance: Tolerance, levels: Levels) -> Tree
 
   :branch(Branch {
     cut,
-    gap,
+    spans,
     low: build(low, tolerance, levels - 1),
     high: build(high, tolerance, levels - 1),
     edits_left: 1 << (size.bit_width() - 1),
   })
 }
 
-// Returns the points that are below the cut, the rest, and the gap between them.
-fn Cut.split(self, take points: List<Point>) -> (List<Point>, List<Point>, Gap) {
+// Returns the points that are below the cut, the rest, and the spans of both.
+fn Cut.split(self, take points: List<Point>) -> (List<Point>, List<Point>, Spans) {
   proved require every point in points { @axis < point.key.size }
 
   claim every point: Point {
@@ -247,10 +235,10 @@ fn Cut.split(self, take points: List<Point>) -> (List<Point>, List<Point>, Gap) 
   }
 
   claim every point: Point {
-    (old points).count_of(point) == 0 or result.2.is_clear_of(self, point.key)
+    (old points).count_of(point) == 0 or result.2.hold(self, point.key)
   }
 
-  var low = List<Point>(), high = List<Point>(), gap = Gap {}
+  var low = List<Point>(), high = List<Point>(), spans = Spans {}
   for at, point in take points {
     // The prover can find this by itself, but only after a long search.
     invariant every other: Point {
@@ -261,11 +249,11 @@ fn Cut.split(self, take points: List<Point>) -> (List<Point>, List<Point>, Gap) 
       }
     }
 
-    gap.narrow(self, point.key)
+    spans.widen(self, point.key)
     if @is_low(point.key) { low.push(point) } else { high.push(point) }
   }
 
-  (low, high, gap)
+  (low, high, spans)
 }
 
 // Picks a cut that has points on both sides, or returns none if a sample of them are all equal.
@@ -282,15 +270,16 @@ fn choose_cut(points: [Point], tolerance: Tolerance) -> Cut? {
     var values = sample(points, axis)
     values.sort()
 
-    // The values in this range would search both sides of a gap. It only moves up, as the gap does.
+    // The values in this range would search both sides of a cut. It only moves up, as the cut does.
     var near_start = 0, near_end = 0
     for i in 1..values.size {
       (below, above) = (values[i - 1], values[i])
       if not (below < above) { continue }
 
-      gap = Gap { below, above }
-      while near_start < i and gap.hides_high(values[near_start], limit) { near_start += 1 }
-      while near_end < values.size and not gap.hides_low(values[near_end], limit) { near_end += 1 }
+      low = Span { least: values[0], most: below }
+      high = Span { least: above, most: values[values.size - 1] }
+      while near_start < i and high.is_beyond(values[near_start], limit) { near_start += 1 }
+      while near_end < values.size and not low.is_beyond(values[near_end], limit) { near_end += 1 }
       score = near_start * (values.size - i) + (values.size - near_end) * i
       if score > best_score {
         (best, best_score) = (Cut { axis, at: between(below, above) }, score)
@@ -352,21 +341,21 @@ pub spec fn Tree.height(self) -> Int {
   if self is :branch(branch) { 1 + max(branch.low.height(), branch.high.height()) } else { 0 }
 }
 
-// Whether every point is on the right side of each cut above it, and outside that cut's gap.
+// Whether every point is on the right side of each cut above it, and within that side's span.
 pub spec fn Tree.is_ordered(self) -> Bool {
-  :branch(Branch { cut, gap, low, high, .. }) = self else return true
+  :branch(Branch { cut, spans, low, high, .. }) = self else return true
   low.is_ordered() and high.is_ordered() and every point: Point {
-    is_clear = gap.is_clear_of(cut, point.key)
-    (low.points().count_of(point) == 0 or (is_clear and cut.has_below(point.key)))
-      and (high.points().count_of(point) == 0 or (is_clear and not cut.has_below(point.key)))
+    is_held = spans.hold(cut, point.key)
+    (low.points().count_of(point) == 0 or (is_held and cut.has_below(point.key)))
+      and (high.points().count_of(point) == 0 or (is_held and not cut.has_below(point.key)))
   }
 }
 
 spec fn Cut.has_below(self, key: [F64]) -> Bool { @axis < key.size and key[@axis] < @at }
 
-spec fn Gap.is_clear_of(self, cut: Cut, key: [F64]) -> Bool {
+spec fn Spans.hold(self, cut: Cut, key: [F64]) -> Bool {
   cut.axis < key.size
-    and not (if cut.has_below(key) { key[cut.axis] > @below } else { key[cut.axis] < @above })
+    and if cut.has_below(key) { @low.holds(key[cut.axis]) } else { @high.holds(key[cut.axis]) }
 }
 
 spec fn Cut.divides(self, points: [Point]) -> Bool {

@@ -18,10 +18,10 @@ fn Tree.depth(self) -> Int {
 
 // Counts the leaves that a search looks in.
 fn Tree.leaves_near(self, key: [F64], tolerance: Tolerance) -> Int {
-  :branch(Branch { cut, gap, low, high, .. }) = self else return 1
+  :branch(Branch { cut, spans, low, high, .. }) = self else return 1
   (x, limit) = (key[cut.axis], tolerance.limits[cut.axis])
-  in_low = if gap.hides_low(x, limit) { 0 } else { low.leaves_near(key, tolerance) }
-  in_high = if gap.hides_high(x, limit) { 0 } else { high.leaves_near(key, tolerance) }
+  in_low = if spans.low.is_beyond(x, limit) { 0 } else { low.leaves_near(key, tolerance) }
+  in_high = if spans.high.is_beyond(x, limit) { 0 } else { high.leaves_near(key, tolerance) }
   in_low + in_high
 }
 
@@ -51,6 +51,12 @@ test "keys that arrive in order make a shallow tree" {
   step = each(1.0, -1.0)
   tree = tree_of(List.filled_by(4096, i => [step * F64(i)]), Tolerance.new([0.5]))
   expect tree.depth() <= 18
+}
+
+test "a key that's beyond every point looks in no leaf" {
+  tolerance = Tolerance.new([0.5])
+  tree = tree_of(List.filled_by(100, i => [F64(i)]), tolerance)
+  expect tree.leaves_near([each(-0.75, 99.75)], tolerance) == 0
 }
 
 test "neighboring floats can be told apart" {
