@@ -50,13 +50,13 @@ pub type Grouping {
 }
   // The tree has each representative once, and nothing else.
   claim @tree.is_ordered() and @tree.height() <= max_height
-  claim @tree.has_components(@tolerance.limits.size)
+  claim @tree.has_components(@tolerance.kinds.size)
   claim every point: Point {
     @tree.points().count_of(point)
       == Int(@entries.get(point.id) is some(entry) and identical(entry.representative, point.key))
   }
   claim every id, entry in @entries { id < @next_id and not entry.members.is_empty() }
-  claim every _, entry in @entries { is_key(@tolerance.limits, entry.representative) }
+  claim every _, entry in @entries { is_key(@tolerance.kinds, entry.representative) }
   // No two representatives lie within tolerance of each other.
   claim every id, entry in @entries {
     every other: EntryId { other == id or not @is_eligible(other, entry.representative) }
@@ -72,7 +72,7 @@ pub fn Grouping.new(take tolerance: Tolerance, first_id: EntryId = 0) -> Groupin
 // Returns the entries whose representatives are within tolerance of a key, nearest first. Of two
 // that are equally near, the older comes first.
 pub fn Grouping.eligible(self, key: [F64]) -> List<EntryId> {
-  proved require key.size == @tolerance.limits.size
+  proved require key.size == @tolerance.kinds.size
 
   claim @is_ranking(result, key, Int(@next_id))
 
@@ -127,7 +127,7 @@ fn Grouping.by_distance(self, ids: [EntryId], key: [F64]) -> List<EntryId> {
 
 // Puts a new reading in the nearest eligible entry, or else in a new one.
 pub fn Grouping.place(edit self, reading: ReadingId, key: [F64]) -> Placement {
-  proved require is_key(@tolerance.limits, key)
+  proved require is_key(@tolerance.kinds, key)
 
   claim result.reading == reading and (old self).calls_for(result, key, Int(old @next_id))
   claim @is_eligible(result.entry, key)
@@ -201,7 +201,7 @@ pub spec fn Grouping.holds(self, id: EntryId, reading: ReadingId) -> Bool {
 
 // Whether there's such an entry, and its representative is within tolerance of a key.
 pub spec fn Grouping.is_eligible(self, id: EntryId, key: [F64]) -> Bool {
-  @entries.get(id) is some(entry) and is_within(@tolerance.limits, key, entry.representative)
+  @entries.get(id) is some(entry) and is_within(@tolerance.kinds, key, entry.representative)
 }
 
 // Whether two entries are both eligible, and the first is nearer, or else as near and older.
@@ -218,8 +218,8 @@ pub spec fn Grouping.dominates(self, a: EntryId, b: EntryId, key: [F64]) -> Bool
   @is_eligible(a, key)
     and @is_eligible(b, key)
     and are_smaller(
-      shares_of(@tolerance.limits, key, @entries[a].representative),
-      shares_of(@tolerance.limits, key, @entries[b].representative),
+      shares_of(@tolerance.kinds, key, @entries[a].representative),
+      shares_of(@tolerance.kinds, key, @entries[b].representative),
     )
 }
 

@@ -78,21 +78,20 @@ pub fn Tree.search(
   levels: Levels = max_height,
 ) {
   proved require @is_ordered() and @height() <= levels
-  proved require @has_components(tolerance.limits.size) and key.size == tolerance.limits.size
+  proved require @has_components(tolerance.kinds.size) and key.size == tolerance.kinds.size
   decreases levels
 
   claim found
-    == old found + @points()
-      .filter(point => is_within(tolerance.limits, key, point.key))
-      .map(point => point.id)
+    == old found
+      + @points().filter(point => is_within(tolerance.kinds, key, point.key)).map(point => point.id)
 
   match self {
     :leaf(points) => for point in points {
       if tolerance.covers(key, point.key) { found.push(point.id) }
     }
     :branch(Branch { cut, spans, low, high, .. }) => {
-      (x, limit) = (key[cut.axis], tolerance.limits[cut.axis])
-      (is_low_far, is_high_far) = (spans.low.is_beyond(x, limit), spans.high.is_beyond(x, limit))
+      (x, kind) = (key[cut.axis], tolerance.kinds[cut.axis])
+      (is_low_far, is_high_far) = (kind.is_far(x, spans.low), kind.is_far(x, spans.high))
 
       // Rounding never reverses an order, so the points in a far span are far too.
       prove every point in low.points() { cut.has_below(point.key) and spans.hold(cut, point.key) }
@@ -102,11 +101,11 @@ pub fn Tree.search(
       }
 
       prove if is_low_far {
-        every point in low.points() { not is_within(tolerance.limits, key, point.key) }
+        every point in low.points() { not is_within(tolerance.kinds, key, point.key) }
       }
 
       prove if is_high_far {
-        every point in high.points() { not is_within(tolerance.limits, key, point.key) }
+        every point in high.points() { not is_within(tolerance.kinds, key, point.key) }
       }
 
       if not is_low_far { low.search(key, tolerance, edit found, levels - 1) }
@@ -118,10 +117,10 @@ pub fn Tree.search(
 // Adds a point. The tolerance only guides where any new cuts go.
 pub fn Tree.add(edit self, take point: Point, tolerance: Tolerance, levels: Levels = max_height) {
   proved require @is_ordered() and @height() <= levels
-  proved require @has_components(tolerance.limits.size) and point.key.size == tolerance.limits.size
+  proved require @has_components(tolerance.kinds.size) and point.key.size == tolerance.kinds.size
   decreases levels
 
-  claim @is_ordered() and @height() <= levels and @has_components(tolerance.limits.size)
+  claim @is_ordered() and @height() <= levels and @has_components(tolerance.kinds.size)
   claim every other: Point {
     @points().count_of(other)
       == (old self).points().count_of(other) + Int(identical(other, old point))
@@ -151,10 +150,10 @@ pub fn Tree.remove(
   levels: Levels = max_height,
 ) {
   proved require @is_ordered() and @height() <= levels
-  proved require @has_components(tolerance.limits.size) and key.size == tolerance.limits.size
+  proved require @has_components(tolerance.kinds.size) and key.size == tolerance.kinds.size
   decreases levels
 
-  claim @is_ordered() and @height() <= levels and @has_components(tolerance.limits.size)
+  claim @is_ordered() and @height() <= levels and @has_components(tolerance.kinds.size)
   claim every other: Point {
     if other.id != id {
       @points().count_of(other) == (old self).points().count_of(other)
@@ -192,12 +191,12 @@ fn Tree.into_points(take self, levels: Levels) -> List<Point> {
 }
 
 fn build(take points: List<Point>, tolerance: Tolerance, levels: Levels) -> Tree {
-  proved require every point in points { point.key.size == tolerance.limits.size }
+  proved require every point in points { point.key.size == tolerance.kinds.size }
   decreases levels
 
   claim terminates
   claim result.is_ordered() and result.height() <= levels
-  claim result.has_components(tolerance.limits.size)
+  claim result.has_components(tolerance.kinds.size)
   claim every point: Point {
     result.points().count_of(point) == (old points).count_of(point)
   }
@@ -261,12 +260,12 @@ fn Cut.split(self, take points: List<Point>) -> (List<Point>, List<Point>, Spans
 // The best cut is the one that would let searches for the sampled keys skip the most points. The
 // plain median would often fall among values that differ only by noise, and skip none.
 fn choose_cut(points: [Point], tolerance: Tolerance) -> Cut? {
-  proved require every point in points { point.key.size == tolerance.limits.size }
+  proved require every point in points { point.key.size == tolerance.kinds.size }
 
-  claim if result is some(cut) { cut.axis < tolerance.limits.size and cut.divides(points) }
+  claim if result is some(cut) { cut.axis < tolerance.kinds.size and cut.divides(points) }
 
   var best: Cut? = none, best_score = -1
-  for axis, limit in tolerance.limits {
+  for axis, kind in tolerance.kinds {
     var values = sample(points, axis)
     values.sort()
 
@@ -278,8 +277,8 @@ fn choose_cut(points: [Point], tolerance: Tolerance) -> Cut? {
 
       low = Span { least: values[0], most: below }
       high = Span { least: above, most: values[values.size - 1] }
-      while near_start < i and high.is_beyond(values[near_start], limit) { near_start += 1 }
-      while near_end < values.size and not low.is_beyond(values[near_end], limit) { near_end += 1 }
+      while near_start < i and kind.is_far(values[near_start], high) { near_start += 1 }
+      while near_end < values.size and not kind.is_far(values[near_end], low) { near_end += 1 }
       score = near_start * (values.size - i) + (values.size - near_end) * i
       if score > best_score {
         (best, best_score) = (Cut { axis, at: between(below, above) }, score)

@@ -1,4 +1,7 @@
 import random
+import ./kinds { all_plain }
+
+fn plain(limits: [F64]) -> Tolerance { Tolerance.new(all_plain(limits)) }
 
 fn tree_of(keys: [List<F64>], tolerance: Tolerance) -> Tree {
   var tree = Tree.new()
@@ -19,15 +22,15 @@ fn Tree.depth(self) -> Int {
 // Counts the leaves that a search looks in.
 fn Tree.leaves_near(self, key: [F64], tolerance: Tolerance) -> Int {
   :branch(Branch { cut, spans, low, high, .. }) = self else return 1
-  (x, limit) = (key[cut.axis], tolerance.limits[cut.axis])
-  in_low = if spans.low.is_beyond(x, limit) { 0 } else { low.leaves_near(key, tolerance) }
-  in_high = if spans.high.is_beyond(x, limit) { 0 } else { high.leaves_near(key, tolerance) }
+  (x, kind) = (key[cut.axis], tolerance.kinds[cut.axis])
+  in_low = if kind.is_far(x, spans.low) { 0 } else { low.leaves_near(key, tolerance) }
+  in_high = if kind.is_far(x, spans.high) { 0 } else { high.leaves_near(key, tolerance) }
   in_low + in_high
 }
 
 test "a search finds what a scan does, as points come and go" {
   scale = each(5e-324, 0.1, 8e306)
-  tolerance = Tolerance.new([3.0 * scale, each(0.0, 1.0, 20.0) * scale])
+  tolerance = plain([3.0 * scale, each(0.0, 1.0, 20.0) * scale])
   var rng = random.new(1), tree = Tree.new(), kept = List<Point>()
   for id in 0..800 {
     key = List.filled_by(2, _ => F64(rng.below(41) - 20) * scale)
@@ -49,18 +52,18 @@ test "a search finds what a scan does, as points come and go" {
 
 test "keys that arrive in order make a shallow tree" {
   step = each(1.0, -1.0)
-  tree = tree_of(List.filled_by(4096, i => [step * F64(i)]), Tolerance.new([0.5]))
+  tree = tree_of(List.filled_by(4096, i => [step * F64(i)]), plain([0.5]))
   expect tree.depth() <= 18
 }
 
 test "a key that's beyond every point looks in no leaf" {
-  tolerance = Tolerance.new([0.5])
+  tolerance = plain([0.5])
   tree = tree_of(List.filled_by(100, i => [F64(i)]), tolerance)
   expect tree.leaves_near([each(-0.75, 99.75)], tolerance) == 0
 }
 
 test "neighboring floats can be told apart" {
-  tolerance = Tolerance.new([0.0])
+  tolerance = plain([0.0])
   start = each(0.0, 1.0, 1.7e308).bits()
   keys: List<List<F64>> = List.filled_by(100, i => [F64.from_bits(start + u64(i))])
   tree = tree_of(keys, tolerance)
@@ -76,7 +79,7 @@ test "noise and outliers don't make a search go both ways" {
     F64(level) + rng.float() * 1e-9
   }))
 
-  tolerance = Tolerance.new(List.filled(11, 1e-6))
+  tolerance = plain(List.filled(11, 1e-6))
   tree = tree_of(keys, tolerance)
   expect keys.all(key => tree.leaves_near(key, tolerance) == 1)
 }
@@ -88,14 +91,14 @@ test "a last digit that flickers doesn't make a search look everywhere" {
     F64(if axis == i % 16 { 10 * (i + 1) } else { rng.below(2) })
   }))
 
-  tolerance = Tolerance.new(List.filled(16, 1.0))
+  tolerance = plain(List.filled(16, 1.0))
   tree = tree_of(keys, tolerance)
   expect keys.map(key => tree.leaves_near(key, tolerance)).max() == 1
 }
 
 test "a tolerance of half a step doesn't make a search look everywhere" {
   keys = List.filled_by(1024, i => List.filled_by(10, axis => F64((i >> axis) & 1)))
-  tolerance = Tolerance.new(List.filled(10, 0.5))
+  tolerance = plain(List.filled(10, 0.5))
   tree = tree_of(keys, tolerance)
   expect keys.map(key => tree.leaves_near(key, tolerance)).max() == 1
 }
@@ -130,7 +133,7 @@ test "where groups of keys lie apart, a search looks in about one leaf" (
   instrument: Instrument,
   seed: Int,
 ) {
-  tolerance = Tolerance.new(List.filled(instrument.components, 100.0))
+  tolerance = plain(List.filled(instrument.components, 100.0))
   var rng = random.new(seed), tree = Tree.new()
   keys = List.filled_by(600, _ => instrument.key(edit rng))
   for id, key in keys {
@@ -146,7 +149,7 @@ test "where groups of keys lie apart, a search looks in about one leaf" (
 test "a tree that has run out of levels still finds each point, and can lose them all" {
   // Each key stands out in a different component, so a cut can only split off one of them.
   levels: Levels = each(0, 1, 5)
-  tolerance = Tolerance.new(List.filled(60, 0.25))
+  tolerance = plain(List.filled(60, 0.25))
   keys = List.filled_by(60, i => List.filled_by(60, axis => if axis == i { 1.0 } else { 0.0 }))
   var tree = Tree.new()
   for id, key in keys { tree.add(Point { id: EntryId(id), key }, tolerance, levels) }
@@ -163,7 +166,7 @@ test "a tree that has run out of levels still finds each point, and can lose the
 test "no keys make a tree deeper than its limit" {
   set_time_limit(120s)
   size = max_height + 2 * leaf_capacity
-  tolerance = Tolerance.new(List.filled(size, 0.25))
+  tolerance = plain(List.filled(size, 0.25))
   keys = List.filled_by(size, i => List.filled_by(size, axis => if axis == i { 1.0 } else { 0.0 }))
   points = List.filled_by(size, id => Point { id: EntryId(id), key: keys[id] })
   tree = build(points, tolerance, max_height)

@@ -1,4 +1,49 @@
-// Compares the numbers in one component of a key.
+// The kinds of tolerance that a component can have, and how each compares two numbers.
+
+// Each kind gives two numbers a gap and an allowance. They're within tolerance if the gap is at
+// most the allowance.
+pub type Kind =
+  // The gap is the difference, and the allowance is the limit.
+  | plain(limit: F64)
+  // The allowance is a fraction of the smaller absolute value, or the floor if that's larger.
+  | relative(fraction: F64, floor: F64)
+
+internal fn all_plain(limits: [F64]) -> List<Kind> { limits.map(limit => Kind.plain(limit)) }
+
+internal fn Kind.covers(self, x: F64, y: F64) -> Bool {
+  claim result == are_close(self, x, y)
+
+  @gap(x, y) <= @allowance(x, y)
+}
+
+internal fn Kind.share(self, x: F64, y: F64) -> F64 {
+  claim identical(result, share_of(self, x, y))
+
+  allowance = @allowance(x, y)
+  if allowance == 0.0 { 0.0 } else { @gap(x, y) / allowance }
+}
+
+fn Kind.gap(self, x: F64, y: F64) -> F64 { max(x - y, y - x) }
+
+fn Kind.allowance(self, x: F64, y: F64) -> F64 {
+  match self {
+    :plain(limit) => limit
+    :relative(fraction, floor) => max(fraction * min(x.abs(), y.abs()), floor)
+  }
+}
+
+// Returns true only if nothing in a span is within tolerance of x. It weighs the least gap that the
+// span could give against the greatest allowance.
+internal fn Kind.is_far(self, x: F64, span: Span) -> Bool {
+  claim if result and is_kind(self) {
+    every y: F64 { not (span.holds(y) and are_close(self, x, y)) }
+  }
+
+  match self {
+    :plain(limit) => span.is_beyond(x, limit)
+    :relative(..) => span.is_beyond(x, @allowance(x, max(span.least.abs(), span.most.abs())))
+  }
+}
 
 // The least and the most of some numbers. It starts out empty.
 pub data Span { least: F64 = F64.infinity(), most: F64 = -F64.infinity() }
@@ -8,8 +53,38 @@ pub fn Span.widen(edit self, x: F64) {
   if x > @most { @most = x }
 }
 
-// This subtracts just as `covers` does. Comparing an end with `x + limit` would round another way,
-// and could miss a point.
-pub fn Span.is_beyond(self, x: F64, limit: F64) -> Bool { x - @most > limit or @least - x > limit }
+// This subtracts just as `gap` does. Comparing an end with `x + limit` would round another way, and
+// could miss a point.
+fn Span.is_beyond(self, x: F64, limit: F64) -> Bool { x - @most > limit or @least - x > limit }
+
+// The package's claims are written in terms of these definitions.
 
 pub spec fn Span.holds(self, x: F64) -> Bool { not (x < @least or x > @most) }
+
+pub spec fn is_setting(x: F64) -> Bool { x.is_finite() and x >= 0.0 }
+
+pub spec fn is_kind(kind: Kind) -> Bool {
+  match kind {
+    :plain(limit) => is_setting(limit)
+    :relative(fraction, floor) => is_setting(fraction) and fraction <= 1.0 and is_setting(floor)
+  }
+}
+
+// This equals `(x - y).abs()`, but the prover can't see that that's the same both ways round.
+spec fn gap_of(x: F64, y: F64) -> F64 { max(x - y, y - x) }
+
+spec fn allowance_of(kind: Kind, x: F64, y: F64) -> F64 {
+  match kind {
+    :plain(limit) => limit
+    :relative(fraction, floor) => max(fraction * min(x.abs(), y.abs()), floor)
+  }
+}
+
+pub spec fn are_close(kind: Kind, x: F64, y: F64) -> Bool {
+  gap_of(x, y) <= allowance_of(kind, x, y)
+}
+
+// The gap divided by the allowance, or 0 where the allowance is 0.
+pub spec fn share_of(kind: Kind, x: F64, y: F64) -> F64 {
+  if allowance_of(kind, x, y) == 0.0 { 0.0 } else { gap_of(x, y) / allowance_of(kind, x, y) }
+}

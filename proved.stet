@@ -3,9 +3,13 @@
 // are also proved for values that own memory.
 
 import ./grouping { next_number }
-import ./tolerantmap { EntryId, Placement, ReadingId, TolerantMap }
+import ./tolerantmap { EntryId, Kind, Placement, ReadingId, TolerantMap }
 
-pub type Change = insert(List<F64>, Text) | withdraw(ReadingId) | regroup(List<F64>)
+pub type Change =
+  | insert(List<F64>, Text)
+  | withdraw(ReadingId)
+  | regroup(List<F64>)
+  | regroup_with_kinds(List<Kind>)
 
 // A withdrawn reading's id never finds anything again.
 pub fn withdraw_then_change(edit map: TolerantMap<Text>, id: ReadingId, changes: [Change]) {
@@ -50,7 +54,8 @@ pub fn insert_change_insert(
 // Every call ends, and none panics, even in std, unless the ids run out. This kind of claim can't
 // cover a recursion's stack, which kdtree.stet's `must not panic` does.
 pub fn make_every_call(
-  tolerance: [F64],
+  limits: [F64],
+  kinds: [Kind]?,
   changes: [Change],
   key: [F64],
   entry_id: EntryId,
@@ -59,7 +64,12 @@ pub fn make_every_call(
   claim never panics except [next_number, "deep recursion"]
   claim terminates
 
-  var map = TolerantMap<Text>.new(tolerance)
+  var map = if kinds is some(tolerance) {
+    TolerantMap<Text>.new_with_kinds(tolerance)
+  } else {
+    TolerantMap<Text>.new(limits)
+  }
+
   apply(edit map, changes)
   _ = (map.tolerance(), map.entry_count(), map.reading_count())
   _ = (map.entry_ids(), map.reading_ids(), map.reading(reading_id), map.readings_of(entry_id))
@@ -87,6 +97,7 @@ fn apply(edit map: TolerantMap<Text>, changes: [Change]) {
       :insert(key, value) => _ = map.insert(key, value) catch _ { continue }
       :withdraw(id) => _ = map.withdraw(id)
       :regroup(tolerance) => _ = map.regroup(tolerance) catch _ { continue }
+      :regroup_with_kinds(kinds) => _ = map.regroup_with_kinds(kinds) catch _ { continue }
     }
   }
 }

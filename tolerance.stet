@@ -2,11 +2,18 @@
 
 part proofs/tolerance
 
+import ./kinds { Kind, are_close, is_kind, is_setting, share_of }
+
 // Why a key was refused. Components are counted from 0.
 pub type KeyError = wrong_size(Sizes) | not_finite(Int)
 
 // Why a tolerance was refused. It has the wrong size if it doesn't fit the keys of an existing map.
-pub type ToleranceError = empty | not_finite(Int) | negative(Int) | wrong_size(Sizes)
+pub type ToleranceError =
+  | empty
+  | not_finite(Int)
+  | negative(Int)
+  | fraction_above_one(Int)
+  | wrong_size(Sizes)
 
 pub data Sizes { expected: Int, found: Int }
 
@@ -29,33 +36,49 @@ ToleranceError is Shown {
       :empty => "the tolerance has no components"
       :not_finite(axis) => "component {axis} of the tolerance isn't finite"
       :negative(axis) => "component {axis} of the tolerance is negative"
+      :fraction_above_one(axis) => "component {axis} of the tolerance has a fraction above 1"
       :wrong_size(sizes) => "the tolerance has {sizes}"
     }
   }
 }
 
-// The largest gap that's allowed in each component of a key.
-pub type Tolerance { pub readonly limits: List<F64> }
-  claim is_tolerance(@limits)
+// The kind of each component of a key.
+pub type Tolerance { pub readonly kinds: List<Kind> }
+  claim is_tolerance(@kinds)
 
-pub fn Tolerance.new(limits: [F64]) -> Tolerance fails ToleranceError {
-  claim succeeds == is_tolerance(limits)
-  claim if succeeds { identical(result.limits, limits) }
+pub fn Tolerance.new(kinds: [Kind]) -> Tolerance fails ToleranceError {
+  claim succeeds == is_tolerance(kinds)
+  claim if succeeds { identical(result.kinds, kinds) }
 
-  if limits.is_empty() { fail :empty }
-  for axis, limit in limits {
-    if not limit.is_finite() { fail :not_finite(axis) }
-    if limit < 0.0 { fail :negative(axis) }
+  if kinds.is_empty() { fail :empty }
+  for axis, kind in kinds { check_kind(kind, axis) }
+  Tolerance { kinds }
+}
+
+fn check_kind(kind: Kind, axis: Int) fails ToleranceError {
+  claim succeeds == is_kind(kind)
+
+  match kind {
+    :plain(limit) => check_settings([limit], axis)
+    :relative(fraction, floor) => {
+      check_settings([fraction, floor], axis)
+      if fraction > 1.0 { fail :fraction_above_one(axis) }
+    }
   }
+}
 
-  Tolerance { limits }
+fn check_settings(settings: [F64], axis: Int) fails ToleranceError {
+  claim succeeds == every x in settings { is_setting(x) }
+
+  if settings.any(x => not x.is_finite()) { fail :not_finite(axis) }
+  if settings.any(x => x < 0.0) { fail :negative(axis) }
 }
 
 pub fn Tolerance.check_key(self, key: [F64]) fails KeyError {
-  claim succeeds == is_key(@limits, key)
+  claim succeeds == is_key(@kinds, key)
 
-  if key.size != @limits.size {
-    fail :wrong_size(Sizes { expected: @limits.size, found: key.size })
+  if key.size != @kinds.size {
+    fail :wrong_size(Sizes { expected: @kinds.size, found: key.size })
   }
 
   if key.find_where(x => not x.is_finite()) is some(axis) { fail :not_finite(axis) }
@@ -63,35 +86,35 @@ pub fn Tolerance.check_key(self, key: [F64]) fails KeyError {
 
 // Whether two keys lie within tolerance of each other.
 pub fn Tolerance.covers(self, a: [F64], b: [F64]) -> Bool {
-  require a.size == @limits.size, b.size == @limits.size
+  require a.size == @kinds.size, b.size == @kinds.size
 
-  claim result == is_within(@limits, a, b)
+  claim result == is_within(@kinds, a, b)
 
-  for axis, limit in @limits {
-    if not (a[axis] - b[axis] <= limit and b[axis] - a[axis] <= limit) { return false }
+  for axis, kind in @kinds {
+    if not kind.covers(a[axis], b[axis]) { return false }
   }
 
   true
 }
 
-// Returns the share of its limit that each component's gap takes up, largest first. Of two such
+// Returns the share of its allowance that each component's gap takes up, largest first. Of two such
 // lists, the lesser is the nearer. Shares have no unit, so meters can be weighed against degrees.
 pub fn Tolerance.distance(self, a: [F64], b: [F64]) -> List<F64> {
-  require a.size == @limits.size, b.size == @limits.size
+  require a.size == @kinds.size, b.size == @kinds.size
 
-  claim if is_within(@limits, a, b) {
-    is_permutation(result, shares_of(@limits, a, b)) and is_largest_first(result)
+  claim if is_within(@kinds, a, b) {
+    is_permutation(result, shares_of(@kinds, a, b)) and is_largest_first(result)
   }
 
-  var shares = List.filled_by(@limits.size, axis => share(a[axis], b[axis], @limits[axis]))
+  var shares = List.filled_by(@kinds.size, axis => @kinds[axis].share(a[axis], b[axis]))
 
   // No share is a NaN, so they can be sorted.
-  prove if is_within(@limits, a, b) {
+  prove if is_within(@kinds, a, b) {
     every x in shares { x >= 0.0 }
   }
 
   shares.sort_with((x, y) => x > y)
-  prove if is_within(@limits, a, b) {
+  prove if is_within(@kinds, a, b) {
     every x in shares { x >= 0.0 }
   }
 
@@ -100,59 +123,52 @@ pub fn Tolerance.distance(self, a: [F64], b: [F64]) -> List<F64> {
 
 // Returns the first share of a distance, without the cost of sorting them.
 pub fn Tolerance.largest_share(self, a: [F64], b: [F64]) -> F64 {
-  require a.size == @limits.size, b.size == @limits.size
+  require a.size == @kinds.size, b.size == @kinds.size
 
-  claim if is_within(@limits, a, b) { is_largest_of(result, shares_of(@limits, a, b)) }
+  claim if is_within(@kinds, a, b) { is_largest_of(result, shares_of(@kinds, a, b)) }
 
   var largest = 0.0
-  for axis, limit in @limits {
-    invariant if is_within(@limits, a, b) {
-      every i in 0..axis { shares_of(@limits, a, b)[i] <= largest }
+  for axis, kind in @kinds {
+    invariant if is_within(@kinds, a, b) {
+      every i in 0..axis { shares_of(@kinds, a, b)[i] <= largest }
     }
 
-    invariant if is_within(@limits, a, b) {
-      (axis == 0 and largest == 0.0) or any i in 0..axis { shares_of(@limits, a, b)[i] == largest }
+    invariant if is_within(@kinds, a, b) {
+      (axis == 0 and largest == 0.0) or any i in 0..axis { shares_of(@kinds, a, b)[i] == largest }
     }
 
-    largest = max(largest, share(a[axis], b[axis], limit))
+    largest = max(largest, kind.share(a[axis], b[axis]))
   }
 
   largest
 }
 
-// Keys that lie within tolerance are equal wherever the limit is 0.
-fn share(x: F64, y: F64, limit: F64) -> F64 {
-  if limit == 0.0 { 0.0 } else { (x - y).abs() / limit }
-}
-
 // The package's claims are written in terms of these definitions.
 
-pub spec fn is_tolerance(limits: [F64]) -> Bool {
-  limits.size > 0 and every limit in limits { limit.is_finite() and limit >= 0.0 }
+pub spec fn is_tolerance(kinds: [Kind]) -> Bool {
+  kinds.size > 0 and every kind in kinds { is_kind(kind) }
 }
 
-pub spec fn is_key(limits: [F64], key: [F64]) -> Bool {
-  key.size == limits.size and every x in key { x.is_finite() }
+pub spec fn is_key(kinds: [Kind], key: [F64]) -> Bool {
+  key.size == kinds.size and every x in key { x.is_finite() }
 }
 
-pub spec fn is_within(limits: [F64], a: [F64], b: [F64]) -> Bool {
-  a.size == limits.size
-    and b.size == limits.size
-    and every axis, limit in limits { a[axis] - b[axis] <= limit and b[axis] - a[axis] <= limit }
+pub spec fn is_within(kinds: [Kind], a: [F64], b: [F64]) -> Bool {
+  a.size == kinds.size
+    and b.size == kinds.size
+    and every axis, kind in kinds { are_close(kind, a[axis], b[axis]) }
 }
 
-// Each component's gap divided by its limit, or 0 where the limit is 0.
-pub spec fn shares_of(limits: [F64], a: [F64], b: [F64]) -> [F64] {
-  require a.size == limits.size, b.size == limits.size
+// Each component's gap divided by its allowance, or 0 where the allowance is 0.
+pub spec fn shares_of(kinds: [Kind], a: [F64], b: [F64]) -> [F64] {
+  require a.size == kinds.size, b.size == kinds.size
 
-  claim result.size == limits.size
-  claim if is_tolerance(limits) and is_within(limits, a, b) {
+  claim result.size == kinds.size
+  claim if is_tolerance(kinds) and is_within(kinds, a, b) {
     every x in result { x >= 0.0 }
   }
 
-  range_list(0, limits.size).map(axis => {
-    if limits[axis] == 0.0 { 0.0 } else { (a[axis] - b[axis]).abs() / limits[axis] }
-  })
+  range_list(0, kinds.size).map(axis => share_of(kinds[axis], a[axis], b[axis]))
 }
 
 pub spec fn is_largest_first(shares: [F64]) -> Bool {
@@ -174,16 +190,16 @@ pub spec fn are_smaller(xs: [F64], ys: [F64]) -> Bool {
 
 // A representative that's as near in every component, and nearer in one, is the nearer.
 pub proof fn every_component_counts(tolerance: Tolerance, key: [F64], a: [F64], b: [F64]) {
-  spec limits = tolerance.limits
+  spec kinds = tolerance.kinds
 
-  require is_within(limits, key, a), is_within(limits, key, b)
+  require is_within(kinds, key, a), is_within(kinds, key, b)
 
-  claim if are_smaller(shares_of(limits, key, a), shares_of(limits, key, b)) {
+  claim if are_smaller(shares_of(kinds, key, a), shares_of(kinds, key, b)) {
     tolerance.distance(key, a) < tolerance.distance(key, b)
   } by {
     smaller_shares_sort_first(
-      shares_of(limits, key, a),
-      shares_of(limits, key, b),
+      shares_of(kinds, key, a),
+      shares_of(kinds, key, b),
       tolerance.distance(key, a),
       tolerance.distance(key, b),
     )
@@ -198,20 +214,19 @@ pub proof fn component_order_is_ignored(
   b: [F64],
   order: [Int],
 ) {
-  spec limits = tolerance.limits
+  spec kinds = tolerance.kinds
 
-  require a.size == limits.size, b.size == limits.size
-  require is_permutation(order, range_list(0, limits.size))
-  require identical(reordered.limits, in_order(limits, order))
+  require a.size == kinds.size, b.size == kinds.size
+  require is_permutation(order, range_list(0, kinds.size))
+  require identical(reordered.kinds, kinds_in_order(kinds, order))
 
-  claim is_within(reordered.limits, in_order(a, order), in_order(b, order))
-    == is_within(limits, a, b)
-  claim if is_within(limits, a, b) {
+  claim is_within(reordered.kinds, in_order(a, order), in_order(b, order)) == is_within(kinds, a, b)
+  claim if is_within(kinds, a, b) {
     reordered.distance(in_order(a, order), in_order(b, order)) == tolerance.distance(a, b)
   } by {
-    spec shares = shares_of(limits, a, b)
-    spec moved = shares_of(reordered.limits, in_order(a, order), in_order(b, order))
-    prove is_within(reordered.limits, in_order(a, order), in_order(b, order))
+    spec shares = shares_of(kinds, a, b)
+    spec moved = shares_of(reordered.kinds, in_order(a, order), in_order(b, order))
+    prove is_within(reordered.kinds, in_order(a, order), in_order(b, order))
     prove identical(moved, in_order(shares, order))
     reordering_keeps_items(shares, order)
     same_shares_sort_alike(
@@ -223,5 +238,9 @@ pub proof fn component_order_is_ignored(
   }
 }
 
-// Every axis of a permutation is in range, so the default is never used.
+// Every axis of a permutation is in range, so these two never use their defaults.
 spec fn in_order(xs: [F64], order: [Int]) -> [F64] { order.map(axis => xs.get(axis) else 0.0) }
+
+spec fn kinds_in_order(kinds: [Kind], order: [Int]) -> [Kind] {
+  order.map(axis => kinds.get(axis) else Kind.plain(0.0))
+}

@@ -1,12 +1,16 @@
+import ./kinds { all_plain }
+
+fn plain(limits: [F64]) -> Tolerance { Tolerance.new(all_plain(limits)) }
+
 test "a tolerance needs components that are finite and not negative" {
-  expect Tolerance.new([]) fails :empty
-  expect Tolerance.new([1.0, each(F64.nan(), F64.infinity(), -F64.infinity())]) fails :not_finite(1)
-  expect Tolerance.new([-5e-324, 1.0]) fails :negative(0)
-  expect Tolerance.new([0.0, -0.0, F64.max_value()]).limits.size == 3
+  expect plain([]) fails :empty
+  expect plain([1.0, each(F64.nan(), F64.infinity(), -F64.infinity())]) fails :not_finite(1)
+  expect plain([-5e-324, 1.0]) fails :negative(0)
+  expect plain([0.0, -0.0, F64.max_value()]).kinds.size == 3
 }
 
 test "a key needs one finite number for each component" {
-  tolerance = Tolerance.new([1.0, 1.0])
+  tolerance = plain([1.0, 1.0])
   tolerance.check_key([F64.max_value(), -5e-324])
   expect tolerance.check_key([1.0]) fails :wrong_size(Sizes { expected: 2, found: 1 })
   expect tolerance.check_key([1.0, 2.0, 3.0]) fails :wrong_size(Sizes { expected: 2, found: 3 })
@@ -20,20 +24,22 @@ test "a refusal says what's wrong" {
   expect "{KeyError.not_finite(1)}" == "component 1 of the key isn't finite"
   expect "{ToleranceError.negative(0)}" == "component 0 of the tolerance is negative"
   expect "{ToleranceError.not_finite(2)}" == "component 2 of the tolerance isn't finite"
+  expect "{ToleranceError.fraction_above_one(1)}"
+    == "component 1 of the tolerance has a fraction above 1"
   expect "{ToleranceError.empty}" == "the tolerance has no components"
   expect "{ToleranceError.wrong_size(Sizes { expected: 1, found: 2 })}"
     == "the tolerance has 2 components, not 1"
 }
 
 test "each component has its own limit, and a gap may equal it" {
-  tolerance = Tolerance.new([0.5, 10.0])
+  tolerance = plain([0.5, 10.0])
   expect tolerance.covers([0.0, 0.0], [0.5, -10.0])
   expect not tolerance.covers([0.0, 0.0], [F64(0.5).nextafter(1.0), 0.0])
   expect not tolerance.covers([0.0, 0.0], [0.0, -10.5])
 }
 
 test "a limit of 0 asks for equal numbers" {
-  tolerance = Tolerance.new([0.0, 2.0])
+  tolerance = plain([0.0, 2.0])
   expect tolerance.covers([0.0, 1.0], [-0.0, 2.0])
   expect not tolerance.covers([0.0, 1.0], [5e-324, 1.0])
   expect tolerance.distance([0.0, 1.0], [-0.0, 2.0]) == [0.5, 0.0]
@@ -41,16 +47,16 @@ test "a limit of 0 asks for equal numbers" {
 
 test "a gap that's too large for a float is outside any tolerance" {
   huge = F64.max_value()
-  expect not Tolerance.new([huge]).covers([huge], [-huge])
+  expect not plain([huge]).covers([huge], [-huge])
 }
 
 test "within tolerance means what is_near does" (a: F64, b: F64, limit: F64) {
   if not limit.is_finite() { return }
-  expect Tolerance.new([limit.abs()]).covers([a], [b]) == a.is_near(b, limit.abs())
+  expect plain([limit.abs()]).covers([a], [b]) == a.is_near(b, limit.abs())
 }
 
 test "a distance is each gap's share of its limit, largest first" {
-  tolerance = Tolerance.new([1.0, 100.0])
+  tolerance = plain([1.0, 100.0])
   expect tolerance.distance([0.0, 0.0], [0.5, 25.0]) == [0.5, 0.25]
   expect tolerance.distance([0.0, 0.0], [0.5, -75.0]) == [0.75, 0.5]
   expect tolerance.distance([3.0, 4.0], [3.0, 4.0]) == [0.0, 0.0]

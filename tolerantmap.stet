@@ -13,10 +13,12 @@ must only panic explicitly
 
 import ./grouping { Grouping, next_number, one_more_placed }
 import ./ids
+import ./kinds { all_plain, is_setting }
 import ./tolerance { Tolerance, is_key, is_tolerance }
 
 pub type EntryId = ids.EntryId
 pub type ReadingId = ids.ReadingId
+pub type Kind = kinds.Kind
 pub type Entry = grouping.Entry
 pub type Placement = grouping.Placement
 pub type Outcome = grouping.Outcome
@@ -34,7 +36,7 @@ pub type TolerantMap<V: Owned> {
 }
   // Every reading has a finite key, which lies within tolerance of its representative.
   claim every _, reading in @readings {
-    is_key(@grouping.tolerance.limits, reading.key)
+    is_key(@grouping.tolerance.kinds, reading.key)
       and @grouping.is_eligible(reading.entry, reading.key)
   }
   // Each reading is in its own entry and in no other, and entries hold nothing else.
@@ -61,9 +63,23 @@ pub type TolerantMap<V: Owned> {
     }
   }
 
-// Makes an empty map. `tolerance` has the largest gap that's allowed in each component of a key,
-// where 0 asks for equal numbers.
+// Makes an empty map whose components are all plain. `tolerance` has the largest gap that's allowed
+// in each component of a key, where 0 asks for equal numbers.
 pub fn TolerantMap.new(tolerance: [F64]) -> TolerantMap<V> fails ToleranceError {
+  claim succeeds == are_limits(tolerance)
+  claim if succeeds {
+    are_plain(result.tolerance(), tolerance)
+      and result.reading_count() == 0
+      and result.entry_count() == 0
+  }
+
+  claim if succeeds { result.next_id == 0 and result.grouping.next_id == 0 }
+
+  TolerantMap<V>.new_with_kinds(all_plain(tolerance))
+}
+
+// Makes an empty map, with a kind of tolerance for each component of a key.
+pub fn TolerantMap.new_with_kinds(tolerance: [Kind]) -> TolerantMap<V> fails ToleranceError {
   claim succeeds == is_tolerance(tolerance)
   claim if succeeds {
     identical(result.tolerance(), tolerance)
@@ -169,31 +185,26 @@ pub fn TolerantMap.withdraw(edit self, id: ReadingId) -> Reading<V>? {
   reading
 }
 
+// Regroups the readings with every component plain, as `regroup_with_kinds` does.
+pub fn TolerantMap.regroup(edit self, tolerance: [F64]) -> List<Placement> fails ToleranceError {
+  claim succeeds == (are_limits(tolerance) and tolerance.size == (old self).tolerance().size)
+  claim if fails { identical(self, old self) } else { are_plain(@tolerance(), tolerance) }
+  claim have_same_contents(@readings, old @readings) and @next_id == old @next_id
+  claim if succeeds { @is_regrouping_of(old self, result) }
+
+  @regroup_with_kinds(all_plain(tolerance))
+}
+
 // Dissolves every entry, and places the readings again under a new tolerance, oldest first. It
 // returns where each went, in that order. Readings keep their ids, and the entries get new ones.
-pub fn TolerantMap.regroup(edit self, tolerance: [F64]) -> List<Placement> fails ToleranceError {
-  spec oldest_first = (old self).reading_ids()
-  spec keys = oldest_first.map(id => (old @readings)[id].key)
+pub fn TolerantMap.regroup_with_kinds(edit self, tolerance: [Kind]) -> List<Placement>
+    fails ToleranceError {
+  spec keys = (old self).keys_oldest_first()
 
   claim succeeds == (is_tolerance(tolerance) and tolerance.size == (old self).tolerance().size)
   claim if fails { identical(self, old self) } else { identical(@tolerance(), tolerance) }
   claim have_same_contents(@readings, old @readings) and @next_id == old @next_id
-
-  // The readings are placed oldest first, each by the rule that `insert` follows.
-  claim if succeeds { @grouping.comes_from(keys, result, old @grouping.next_id) }
-
-  // The list says where each reading now is.
-  claim if succeeds {
-    every at, placement in result {
-      placement.reading == oldest_first[at]
-        and @reading(placement.reading)?.entry == placement.entry
-    }
-  }
-
-  // No entry's id from before finds anything.
-  claim if succeeds {
-    every id, _ in @grouping.entries { id >= old @grouping.next_id }
-  }
+  claim if succeeds { @is_regrouping_of(old self, result) }
 
   checked = Tolerance.new(tolerance)
   expected = @tolerance().size
@@ -203,7 +214,7 @@ pub fn TolerantMap.regroup(edit self, tolerance: [F64]) -> List<Placement> fails
   var regrouped = Grouping.new(checked, @grouping.next_id), placements = List<Placement>()
   ids = @reading_ids()
   for at, id in ids {
-    invariant identical(regrouped.tolerance.limits, tolerance)
+    invariant identical(regrouped.tolerance.kinds, tolerance)
       and regrouped.next_id >= @grouping.next_id
     invariant placements.size == at
       and regrouped.comes_from(keys[..at], placements, @grouping.next_id)
@@ -330,12 +341,38 @@ pub fn TolerantMap.entry_count(self) -> Size { @grouping.entries.size }
 
 pub fn TolerantMap.reading_count(self) -> Size { @readings.size }
 
-pub fn TolerantMap.tolerance(self) -> [F64] { @grouping.tolerance.limits }
+// Returns each component's kind, which `new_with_kinds` and `regroup_with_kinds` both take.
+pub fn TolerantMap.tolerance(self) -> [Kind] { @grouping.tolerance.kinds }
 
 // The laws in proved.stet need these two.
 internal spec fn TolerantMap.next_reading_id(self) -> ReadingId { @next_id }
 
 internal spec fn TolerantMap.next_entry_id(self) -> EntryId { @grouping.next_id }
+
+spec fn are_limits(limits: [F64]) -> Bool {
+  limits.size > 0 and every limit in limits { is_setting(limit) }
+}
+
+spec fn are_plain(tolerance: [Kind], limits: [F64]) -> Bool {
+  tolerance.size == limits.size
+    and every axis, limit in limits { identical(tolerance[axis], Kind.plain(limit)) }
+}
+
+spec fn TolerantMap.keys_oldest_first(self) -> [List<F64>] {
+  @reading_ids().map(id => @readings[id].key)
+}
+
+spec fn TolerantMap.is_regrouping_of(self, was: TolerantMap<V>, placements: [Placement]) -> Bool {
+  // The readings are placed oldest first, each by the rule that `insert` follows.
+  @grouping.comes_from(was.keys_oldest_first(), placements, was.grouping.next_id)
+    // The list says where each reading now is.
+    and (every at, placement in placements {
+      placement.reading == was.reading_ids()[at]
+        and @reading(placement.reading)?.entry == placement.entry
+    })
+    // No entry's id from before finds anything.
+    and every id, _ in @grouping.entries { id >= was.grouping.next_id }
+}
 
 // Whether two maps have the same readings, whichever entries those are in.
 spec fn have_same_contents<V: Owned>(

@@ -172,7 +172,7 @@ test "regrouping merges and splits entries, and keeps the readings" {
     Placement { reading: 1, entry: 4, outcome: :created },
     Placement { reading: 2, entry: 3, outcome: :ambiguous([3, 4]) },
   ]
-  expect map.tolerance() == [1.0] and representatives(map) == [[0.0], [2.0]]
+  expect map.tolerance() == [:plain(1.0)] and representatives(map) == [[0.0], [2.0]]
   expect map.reading(2) == Reading { key: [1.0], value: 2, entry: 3 }
   expect map.entry(0) is none
 
@@ -218,5 +218,5 @@ test "an empty map can't change its number of components" {
   var map = map_of(1.0, [])
   expect map.regroup([1.0, 1.0]) fails :wrong_size(Sizes { expected: 1, found: 2 })
   expect map.regroup([]) fails :empty
-  expect map.regroup([2.0]) == [] and map.tolerance() == [2.0]
+  expect map.regroup([2.0]) == [] and map.tolerance() == [:plain(2.0)]
 }

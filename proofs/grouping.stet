@@ -60,23 +60,17 @@ proof fn still_called_for(
 // A search of the tree gives an id once if its entry is eligible, and otherwise not at all.
 proof fn found_once(grouping: Grouping, key: [F64], id: EntryId) {
   spec points = grouping.tree.points()
-  spec limits = grouping.tolerance.limits
+  spec kinds = grouping.tolerance.kinds
 
-  claim points
-      .filter(point => is_within(limits, key, point.key))
-      .map(point => point.id)
-      .count_of(id)
+  claim points.filter(point => is_within(kinds, key, point.key)).map(point => point.id).count_of(id)
     == Int(grouping.is_eligible(id, key))
 
   prove every point in points {
     grouping.entries.get(point.id) is some(entry) and identical(entry.representative, point.key)
   }
 
-  prove points
-      .filter(point => is_within(limits, key, point.key))
-      .map(point => point.id)
-      .count_of(id)
-    == points.count(point => point.id == id and is_within(limits, key, point.key))
+  prove points.filter(point => is_within(kinds, key, point.key)).map(point => point.id).count_of(id)
+    == points.count(point => point.id == id and is_within(kinds, key, point.key))
   if grouping.is_eligible(id, key) {
     own = Point { id, key: grouping.entries[id].representative }
     prove points.count_of(own) == 1

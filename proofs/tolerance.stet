@@ -3,7 +3,7 @@
 part of tolerance
 
 pub proof fn largest_share_decides(tolerance: Tolerance, key: [F64], a: [F64], b: [F64]) {
-  require is_within(tolerance.limits, key, a), is_within(tolerance.limits, key, b)
+  require is_within(tolerance.kinds, key, a), is_within(tolerance.kinds, key, b)
 
   claim if tolerance.largest_share(key, a) < tolerance.largest_share(key, b) {
     tolerance.distance(key, a) < tolerance.distance(key, b)

@@ -1,7 +1,7 @@
 // Compares the map with a slow model that's written from the spec, and calls none of its code.
 
 import random
-import tolerantmap { EntryId, Outcome, Placement, ReadingId, TolerantMap }
+import tolerantmap { EntryId, Kind, Outcome, Placement, ReadingId, TolerantMap }
 
 data Anchor { id: EntryId, key: List<F64> }
 data Row { id: ReadingId, key: List<F64>, value: Value, entry: EntryId }
@@ -15,21 +15,34 @@ fn value_for(n: Int) -> Value {
 
 // Both lists are oldest first.
 type Model {
-  tolerance: List<F64>,
+  tolerance: List<Kind>,
   anchors: List<Anchor> = [],
   rows: List<Row> = [],
   anchors_made: Int = 0,
   rows_made: Int = 0,
 }
 
-fn is_within(tolerance: [F64], a: [F64], b: [F64]) -> Bool {
-  every axis, limit in tolerance { a[axis].is_near(b[axis], limit) }
+fn gap_and_allowance(kind: Kind, x: F64, y: F64) -> (F64, F64) {
+  match kind {
+    :plain(limit) => ((x - y).abs(), limit)
+    :relative(fraction, floor) => {
+      smaller = if x.abs() < y.abs() { x.abs() } else { y.abs() }
+      ((x - y).abs(), if floor > fraction * smaller { floor } else { fraction * smaller })
+    }
+  }
+}
+
+fn is_within(tolerance: [Kind], a: [F64], b: [F64]) -> Bool {
+  every axis, kind in tolerance {
+    gap_and_allowance(kind, a[axis], b[axis]) is (gap, allowance) and gap <= allowance
+  }
 }
 
 // Lists are compared by their first difference.
 fn Model.distance(self, a: [F64], b: [F64]) -> List<F64> {
   shares = List.filled_by(a.size, axis => {
-    if a[axis] == b[axis] { 0.0 } else { (a[axis] - b[axis]).abs() / @tolerance[axis] }
+    (gap, allowance) = gap_and_allowance(@tolerance[axis], a[axis], b[axis])
+    if gap == 0.0 { 0.0 } else { gap / allowance }
   })
 
   shares.sorted().reversed()
@@ -60,12 +73,25 @@ fn Model.place(edit self, id: ReadingId, key: [F64], value: Value) -> Placement 
   Placement { reading: id, entry, outcome }
 }
 
+fn Model.regroup(edit self, tolerance: [Kind]) -> List<Placement> {
+  rows = replace(edit @rows, [])
+  @anchors.clear()
+  @tolerance = tolerance
+  rows.map(row => @place(row.id, row.key, row.value))
+}
+
 // The map and the model, which take each step together.
 type Pair { map: TolerantMap<Value>, model: Model }
 
 fn Pair.new(tolerance: [F64]) -> Pair {
-  Pair { map: TolerantMap<Value>.new(tolerance), model: Model { tolerance } }
+  Pair { map: TolerantMap<Value>.new(tolerance), model: Model { tolerance: plain(tolerance) } }
 }
+
+fn Pair.new_with_kinds(tolerance: [Kind]) -> Pair {
+  Pair { map: TolerantMap<Value>.new_with_kinds(tolerance), model: Model { tolerance } }
+}
+
+fn plain(limits: [F64]) -> List<Kind> { limits.map(limit => Kind.plain(limit)) }
 
 fn Pair.insert(edit self, key: [F64]) {
   if key.any(x => x.is_nan() or x.abs() == F64.infinity()) {
@@ -92,10 +118,11 @@ fn Pair.withdraw(edit self, id: ReadingId) {
 }
 
 fn Pair.regroup(edit self, tolerance: [F64]) {
-  rows = replace(edit @model.rows, [])
-  @model.anchors.clear()
-  @model.tolerance = tolerance
-  expect @map.regroup(tolerance) == rows.map(row => @model.place(row.id, row.key, row.value))
+  expect @map.regroup(tolerance) == @model.regroup(plain(tolerance))
+}
+
+fn Pair.regroup_with_kinds(edit self, tolerance: [Kind]) {
+  expect @map.regroup_with_kinds(tolerance) == @model.regroup(tolerance)
 }
 
 fn Pair.expect_same_contents(self) {
@@ -199,4 +226,31 @@ test "it agrees with the model when dozens of entries are eligible, and most of 
   for _ in 0..40 { pair.insert(List.filled_by(6, _ => F64(1 + rng.below(3)))) }
   pair.regroup([3.0, 2.0, 3.0, 3.5, 3.0, 2.0])
   pair.expect_same_contents()
+}
+
+fn draw_kind(scale: F64, edit rng: random.Rng) -> Kind {
+  limit = F64(rng.below(4)) * 0.1 * scale
+  match rng.below(2) {
+    0 => :plain(limit)
+    else => :relative([0.0, 0.01, 0.1, 0.25, 1.0][rng.below(5)], limit)
+  }
+}
+
+test "it agrees with the model over a long run, in any mix of kinds" {
+  components = each(1, 2, 5)
+  scale = each(5e-323, 1.0, 1e307)
+  var rng = random.new(each(0..4) + 10 * components)
+  var pair = Pair.new_with_kinds(List.filled_by(components, _ => draw_kind(scale, edit rng)))
+  reach = [170, 20, 5][components / 2]
+  for _ in 0..4 {
+    for _ in 0..150 {
+      tenths = List.filled_by(components, _ => rng.below(2 * reach + 1) - reach)
+      pair.insert(tenths.map(n => F64(n) * 0.1 * scale))
+      if rng.below(2) == 0 { pair.withdraw(ReadingId(rng.below(pair.model.rows_made))) }
+    }
+
+    pair.expect_same_contents()
+    expect_rules(pair.map)
+    pair.regroup_with_kinds(List.filled_by(components, _ => draw_kind(scale, edit rng)))
+  }
 }
