@@ -6,7 +6,7 @@ import ./ids { EntryId, ReadingId }
 import ./kdtree { Point, Tree, max_height }
 import ./tolerance {
   Tolerance, are_smaller, every_component_counts, is_key, is_largest_first, is_within,
-  largest_share_decides, shares_of,
+  largest_share_decides, positions_of, shares_of,
 }
 
 // A fixed representative, and the readings that have joined it.
@@ -45,18 +45,20 @@ pub type Grouping {
   pub readonly tolerance: Tolerance,
   pub readonly entries: Map<EntryId, Entry>,
   pub readonly next_id: EntryId,
-  // Has a copy of each representative.
+  // Has the position of each representative.
   tree: Tree,
 }
   // The tree has each representative once, and nothing else.
   claim @tree.is_ordered() and @tree.height() <= max_height
   claim @tree.has_components(@tolerance.kinds.size)
+  claim every _, entry in @entries { is_key(@tolerance.kinds, entry.representative) }
   claim every point: Point {
-    @tree.points().count_of(point)
-      == Int(@entries.get(point.id) is some(entry) and identical(entry.representative, point.key))
+    @tree.points().count_of(point) == Int(
+      @entries.get(point.id) is some(entry)
+        and identical(positions_of(@tolerance.kinds, entry.representative), point.key)
+    )
   }
   claim every id, entry in @entries { id < @next_id and not entry.members.is_empty() }
-  claim every _, entry in @entries { is_key(@tolerance.kinds, entry.representative) }
   // No two representatives lie within tolerance of each other.
   claim every id, entry in @entries {
     every other: EntryId { other == id or not @is_eligible(other, entry.representative) }
@@ -72,12 +74,17 @@ pub fn Grouping.new(take tolerance: Tolerance, first_id: EntryId = 0) -> Groupin
 // Returns the entries whose representatives are within tolerance of a key, nearest first. Of two
 // that are equally near, the older comes first.
 pub fn Grouping.eligible(self, key: [F64]) -> List<EntryId> {
-  proved require key.size == @tolerance.kinds.size
+  proved require is_key(@tolerance.kinds, key)
 
   claim @is_ranking(result, key, Int(@next_id))
 
   var ids = List<EntryId>()
-  @tree.search(key, @tolerance, edit ids)
+  if @tolerance.keeps_keys {
+    @tree.search(key, @tolerance, edit ids)
+  } else {
+    @tree.search(@tolerance.position(key), @tolerance, edit ids)
+  }
+
   prove every id: EntryId { ids.count_of(id) == Int(@is_eligible(id, key)) } by {
     found_once(self, key, id)
   }
@@ -157,7 +164,7 @@ pub fn Grouping.place(edit self, reading: ReadingId, key: [F64]) -> Placement {
   entry = @next_id
   @next_id = EntryId(next_number(Int(entry)))
   @entries[entry] = Entry { representative: key, members: Set.of([reading]) }
-  @tree.add(Point { id: entry, key }, @tolerance)
+  @tree.add(Point { id: entry, key: @tolerance.position(key) }, @tolerance)
   Placement { reading, entry, outcome: :created }
 }
 
@@ -181,7 +188,7 @@ pub fn Grouping.remove(edit self, reading: ReadingId, from_entry: EntryId) {
   edit entry = @entries[from_entry]
   entry.members.swap_remove(reading)
   if entry.members.is_empty() {
-    @tree.remove(from_entry, entry.representative, @tolerance)
+    @tree.remove(from_entry, @tolerance.position(entry.representative), @tolerance)
     @entries.swap_remove(from_entry)
   }
 }

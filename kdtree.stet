@@ -2,13 +2,15 @@
 //
 // A grid of cells would have to probe 2^n of them for a key with n components, and would need cell
 // numbers for floats of every size. A tree only has to compare and subtract.
+//
+// Every key in this file is a position, as `Tolerance.position` gives it.
 
 // This also proves that each recursion fits on the stack.
 must not panic
 
 import ./ids { EntryId }
 import ./kinds { Span }
-import ./tolerance { Tolerance, is_within }
+import ./tolerance { Tolerance, are_all_close }
 
 // These two only affect speed.
 const leaf_capacity = 24
@@ -82,8 +84,9 @@ pub fn Tree.search(
   decreases levels
 
   claim found
-    == old found
-      + @points().filter(point => is_within(tolerance.kinds, key, point.key)).map(point => point.id)
+    == old found + @points()
+      .filter(point => are_all_close(tolerance.kinds, key, point.key))
+      .map(point => point.id)
 
   match self {
     :leaf(points) => for point in points {
@@ -101,11 +104,11 @@ pub fn Tree.search(
       }
 
       prove if is_low_far {
-        every point in low.points() { not is_within(tolerance.kinds, key, point.key) }
+        every point in low.points() { not are_all_close(tolerance.kinds, key, point.key) }
       }
 
       prove if is_high_far {
-        every point in high.points() { not is_within(tolerance.kinds, key, point.key) }
+        every point in high.points() { not are_all_close(tolerance.kinds, key, point.key) }
       }
 
       if not is_low_far { low.search(key, tolerance, edit found, levels - 1) }
@@ -269,17 +272,22 @@ fn choose_cut(points: [Point], tolerance: Tolerance) -> Cut? {
     var values = sample(points, axis)
     values.sort()
 
+    (least, most) = (values.first() else continue, values.last() else continue)
+
+    // The values outside this range reach the other end of a circle, wherever it's cut.
+    start = values.count(x => kind.meets_round(most - x))
+    end = values.size - values.count(x => kind.meets_round(x - least))
+
     // The values in this range would search both sides of a cut. It only moves up, as the cut does.
-    var near_start = 0, near_end = 0
+    var near_start = start, near_end = 0
     for i in 1..values.size {
       (below, above) = (values[i - 1], values[i])
       if not (below < above) { continue }
 
-      low = Span { least: values[0], most: below }
-      high = Span { least: above, most: values[values.size - 1] }
+      (low, high) = (Span { least, most: below }, Span { least: above, most })
       while near_start < i and kind.is_far(values[near_start], high) { near_start += 1 }
-      while near_end < values.size and not kind.is_far(values[near_end], low) { near_end += 1 }
-      score = near_start * (values.size - i) + (values.size - near_end) * i
+      while near_end < end and not kind.is_far(values[near_end], low) { near_end += 1 }
+      score = (near_start - start) * (values.size - i) + (end - near_end) * i
       if score > best_score {
         (best, best_score) = (Cut { axis, at: between(below, above) }, score)
       }

@@ -1,5 +1,5 @@
 import random
-import ./kinds { all_plain }
+import ./kinds { Kind, all_plain }
 
 fn plain(limits: [F64]) -> Tolerance { Tolerance.new(all_plain(limits)) }
 
@@ -101,6 +101,25 @@ test "a tolerance of half a step doesn't make a search look everywhere" {
   tolerance = plain(List.filled(10, 0.5))
   tree = tree_of(keys, tolerance)
   expect keys.map(key => tree.leaves_near(key, tolerance)).max() == 1
+}
+
+test "keys that crowd the place where a circle closes don't make a search look everywhere" {
+  // The last component tells the keys apart, and the others flicker between the circle's two ends.
+  var rng = random.new(4)
+  keys = List.filled_by(1024, i => List.filled_by(9, axis => {
+    if axis == 8 { F64(i) / 4.0 - 128.0 } else { [-180.0, 179.95][rng.below(2)] }
+  }))
+
+  tolerance = Tolerance.new(List.filled(9, Kind.circular(360.0, 0.1)))
+  tree = tree_of(keys, tolerance)
+  expect keys.map(key => tree.leaves_near(key, tolerance)).max() == 1
+}
+
+test "a search from the place where a circle closes looks only at its two ends" {
+  tolerance = Tolerance.new([:circular(1024.0, 1.5)])
+  tree = tree_of(List.filled_by(1024, i => [F64(i - 512)]), tolerance)
+  expect tree.ids_near([-512.0], tolerance) == [0, 1, 1023]
+  expect tree.leaves_near([-512.0], tolerance) == 2
 }
 
 type Components = Int where 1 <= it <= 32

@@ -7,8 +7,60 @@ pub type Kind =
   | plain(limit: F64)
   // The allowance is a fraction of the smaller absolute value, or the floor if that's larger.
   | relative(fraction: F64, floor: F64)
+  // The gap is the shorter way round a circle, and the allowance is the limit.
+  | circular(period: F64, limit: F64)
 
 internal fn all_plain(limits: [F64]) -> List<Kind> { limits.map(limit => Kind.plain(limit)) }
+
+// Returns where a number lies on its kind's scale. The methods below compare these positions.
+internal fn Kind.position(self, x: F64) -> F64 {
+  claim identical(result, position_of(self, x))
+
+  match self {
+    :plain(_) | :relative(..) => x
+    :circular(period, _) => wrap(x, period)
+  }
+}
+
+// Whether every number is its own position.
+internal fn Kind.keeps_numbers(self) -> Bool {
+  match self {
+    :plain(_) | :relative(..) => true
+    :circular(..) => false
+  }
+}
+
+// Moves a number by whole periods, to be at least minus half the period and less than half of it.
+// Nothing here rounds, though halving the period could.
+fn wrap(x: F64, period: F64) -> F64 {
+  claim if x.is_finite() and period.is_finite() and period > 0.0 { result.is_finite() }
+
+  rest = remainder(x.abs(), period)
+  if x < 0.0 {
+    if 2.0 * rest > period { period - rest } else { -rest }
+  } else {
+    if 2.0 * rest >= period { rest - period } else { rest }
+  }
+}
+
+// Returns `x % period`, by long division. The prover knows nothing about `%` of floats, not even
+// that it's finite, and so couldn't show that a key is within tolerance of itself.
+fn remainder(x: F64, period: F64) -> F64 {
+  claim if x.is_finite() and x >= 0.0 and period > 0.0 { 0.0 <= result <= x }
+
+  if x < period { return x }
+  doublings = x.frexp().1 - period.frexp().1
+  var rest = x, multiple = period.ldexp(doublings)
+  for _ in 0..=doublings {
+    invariant if x.is_finite() and x >= 0.0 and period > 0.0 { 0.0 <= rest <= x }
+
+    // The rest is less than twice the multiple, so their difference is exact.
+    if period <= multiple <= rest { rest -= multiple }
+    multiple /= 2.0
+  }
+
+  rest
+}
 
 internal fn Kind.covers(self, x: F64, y: F64) -> Bool {
   claim result == are_close(self, x, y)
@@ -23,11 +75,14 @@ internal fn Kind.share(self, x: F64, y: F64) -> F64 {
   if allowance == 0.0 { 0.0 } else { @gap(x, y) / allowance }
 }
 
-fn Kind.gap(self, x: F64, y: F64) -> F64 { max(x - y, y - x) }
+fn Kind.gap(self, x: F64, y: F64) -> F64 {
+  direct = max(x - y, y - x)
+  if self is :circular(period, _) { min(direct, (period - direct).abs()) } else { direct }
+}
 
 fn Kind.allowance(self, x: F64, y: F64) -> F64 {
   match self {
-    :plain(limit) => limit
+    :plain(limit) | :circular(_, limit) => limit
     :relative(fraction, floor) => max(fraction * min(x.abs(), y.abs()), floor)
   }
 }
@@ -42,7 +97,15 @@ internal fn Kind.is_far(self, x: F64, span: Span) -> Bool {
   match self {
     :plain(limit) => span.is_beyond(x, limit)
     :relative(..) => span.is_beyond(x, @allowance(x, max(span.least.abs(), span.most.abs())))
+    :circular(_, limit) => {
+      span.is_beyond(x, limit) and not @meets_round(max(x - span.least, span.most - x))
+    }
   }
+}
+
+// Whether positions this far apart are within tolerance across the place where a circle closes.
+internal fn Kind.meets_round(self, difference: F64) -> Bool {
+  self is :circular(period, limit) and not (period - difference > limit)
 }
 
 // The least and the most of some numbers. It starts out empty.
@@ -67,24 +130,37 @@ pub spec fn is_kind(kind: Kind) -> Bool {
   match kind {
     :plain(limit) => is_setting(limit)
     :relative(fraction, floor) => is_setting(fraction) and fraction <= 1.0 and is_setting(floor)
+    :circular(period, limit) => is_setting(period) and period > 0.0 and is_setting(limit)
   }
 }
 
-// This equals `(x - y).abs()`, but the prover can't see that that's the same both ways round.
-spec fn gap_of(x: F64, y: F64) -> F64 { max(x - y, y - x) }
+pub spec fn position_of(kind: Kind, x: F64) -> F64 {
+  match kind {
+    :plain(_) | :relative(..) => x
+    :circular(period, _) => wrap(x, period)
+  }
+}
+
+// The rest are about positions.
+spec fn gap_of(kind: Kind, x: F64, y: F64) -> F64 {
+  // This equals `(x - y).abs()`, but the prover can't see that that's the same both ways round. Nor
+  // can it see that the period is never less than this, so the `abs` changes nothing.
+  direct = max(x - y, y - x)
+  if kind is :circular(period, _) { min(direct, (period - direct).abs()) } else { direct }
+}
 
 spec fn allowance_of(kind: Kind, x: F64, y: F64) -> F64 {
   match kind {
-    :plain(limit) => limit
+    :plain(limit) | :circular(_, limit) => limit
     :relative(fraction, floor) => max(fraction * min(x.abs(), y.abs()), floor)
   }
 }
 
 pub spec fn are_close(kind: Kind, x: F64, y: F64) -> Bool {
-  gap_of(x, y) <= allowance_of(kind, x, y)
+  gap_of(kind, x, y) <= allowance_of(kind, x, y)
 }
 
 // The gap divided by the allowance, or 0 where the allowance is 0.
 pub spec fn share_of(kind: Kind, x: F64, y: F64) -> F64 {
-  if allowance_of(kind, x, y) == 0.0 { 0.0 } else { gap_of(x, y) / allowance_of(kind, x, y) }
+  if allowance_of(kind, x, y) == 0.0 { 0.0 } else { gap_of(kind, x, y) / allowance_of(kind, x, y) }
 }

@@ -2,7 +2,7 @@
 
 part proofs/tolerance
 
-import ./kinds { Kind, are_close, is_kind, is_setting, share_of }
+import ./kinds { Kind, are_close, is_kind, is_setting, position_of, share_of }
 
 // Why a key was refused. Components are counted from 0.
 pub type KeyError = wrong_size(Sizes) | not_finite(Int)
@@ -13,6 +13,7 @@ pub type ToleranceError =
   | not_finite(Int)
   | negative(Int)
   | fraction_above_one(Int)
+  | zero_period(Int)
   | wrong_size(Sizes)
 
 pub data Sizes { expected: Int, found: Int }
@@ -37,14 +38,20 @@ ToleranceError is Shown {
       :not_finite(axis) => "component {axis} of the tolerance isn't finite"
       :negative(axis) => "component {axis} of the tolerance is negative"
       :fraction_above_one(axis) => "component {axis} of the tolerance has a fraction above 1"
+      :zero_period(axis) => "component {axis} of the tolerance has a period of 0"
       :wrong_size(sizes) => "the tolerance has {sizes}"
     }
   }
 }
 
 // The kind of each component of a key.
-pub type Tolerance { pub readonly kinds: List<Kind> }
+pub type Tolerance {
+  pub readonly kinds: List<Kind>,
+  // Whether every key is its own position, which saves working that out.
+  pub readonly keeps_keys: Bool,
+}
   claim is_tolerance(@kinds)
+  claim @keeps_keys == every kind in @kinds { kind.keeps_numbers() }
 
 pub fn Tolerance.new(kinds: [Kind]) -> Tolerance fails ToleranceError {
   claim succeeds == is_tolerance(kinds)
@@ -52,7 +59,7 @@ pub fn Tolerance.new(kinds: [Kind]) -> Tolerance fails ToleranceError {
 
   if kinds.is_empty() { fail :empty }
   for axis, kind in kinds { check_kind(kind, axis) }
-  Tolerance { kinds }
+  Tolerance { kinds, keeps_keys: kinds.all(kind => kind.keeps_numbers()) }
 }
 
 fn check_kind(kind: Kind, axis: Int) fails ToleranceError {
@@ -63,6 +70,10 @@ fn check_kind(kind: Kind, axis: Int) fails ToleranceError {
     :relative(fraction, floor) => {
       check_settings([fraction, floor], axis)
       if fraction > 1.0 { fail :fraction_above_one(axis) }
+    }
+    :circular(period, limit) => {
+      check_settings([period, limit], axis)
+      if period == 0.0 { fail :zero_period(axis) }
     }
   }
 }
@@ -84,11 +95,20 @@ pub fn Tolerance.check_key(self, key: [F64]) fails KeyError {
   if key.find_where(x => not x.is_finite()) is some(axis) { fail :not_finite(axis) }
 }
 
-// Whether two keys lie within tolerance of each other.
+// Returns where each of a key's components lies on its kind's scale.
+pub fn Tolerance.position(self, key: [F64]) -> List<F64> {
+  require key.size == @kinds.size
+
+  claim identical(result, positions_of(@kinds, key))
+
+  List.filled_by(key.size, axis => @kinds[axis].position(key[axis]))
+}
+
+// Whether the keys at two positions lie within tolerance of each other.
 pub fn Tolerance.covers(self, a: [F64], b: [F64]) -> Bool {
   require a.size == @kinds.size, b.size == @kinds.size
 
-  claim result == is_within(@kinds, a, b)
+  claim result == are_all_close(@kinds, a, b)
 
   for axis, kind in @kinds {
     if not kind.covers(a[axis], b[axis]) { return false }
@@ -106,7 +126,7 @@ pub fn Tolerance.distance(self, a: [F64], b: [F64]) -> List<F64> {
     is_permutation(result, shares_of(@kinds, a, b)) and is_largest_first(result)
   }
 
-  var shares = List.filled_by(@kinds.size, axis => @kinds[axis].share(a[axis], b[axis]))
+  var shares = List.filled_by(@kinds.size, axis => share(@kinds[axis], a[axis], b[axis]))
 
   // No share is a NaN, so they can be sorted.
   prove if is_within(@kinds, a, b) {
@@ -137,11 +157,13 @@ pub fn Tolerance.largest_share(self, a: [F64], b: [F64]) -> F64 {
       (axis == 0 and largest == 0.0) or any i in 0..axis { shares_of(@kinds, a, b)[i] == largest }
     }
 
-    largest = max(largest, kind.share(a[axis], b[axis]))
+    largest = max(largest, share(kind, a[axis], b[axis]))
   }
 
   largest
 }
+
+fn share(kind: Kind, x: F64, y: F64) -> F64 { kind.share(kind.position(x), kind.position(y)) }
 
 // The package's claims are written in terms of these definitions.
 
@@ -153,7 +175,22 @@ pub spec fn is_key(kinds: [Kind], key: [F64]) -> Bool {
   key.size == kinds.size and every x in key { x.is_finite() }
 }
 
+pub spec fn positions_of(kinds: [Kind], key: [F64]) -> [F64] {
+  require key.size == kinds.size
+
+  claim result.size == kinds.size
+
+  range_list(0, kinds.size).map(axis => position_of(kinds[axis], key[axis]))
+}
+
 pub spec fn is_within(kinds: [Kind], a: [F64], b: [F64]) -> Bool {
+  is_key(kinds, a)
+    and is_key(kinds, b)
+    and are_all_close(kinds, positions_of(kinds, a), positions_of(kinds, b))
+}
+
+// The same, for two keys' positions.
+pub spec fn are_all_close(kinds: [Kind], a: [F64], b: [F64]) -> Bool {
   a.size == kinds.size
     and b.size == kinds.size
     and every axis, kind in kinds { are_close(kind, a[axis], b[axis]) }
@@ -168,7 +205,9 @@ pub spec fn shares_of(kinds: [Kind], a: [F64], b: [F64]) -> [F64] {
     every x in result { x >= 0.0 }
   }
 
-  range_list(0, kinds.size).map(axis => share_of(kinds[axis], a[axis], b[axis]))
+  range_list(0, kinds.size).map(axis => {
+    share_of(kinds[axis], position_of(kinds[axis], a[axis]), position_of(kinds[axis], b[axis]))
+  })
 }
 
 pub spec fn is_largest_first(shares: [F64]) -> Bool {

@@ -26,6 +26,7 @@ test "a refusal says what's wrong" {
   expect "{ToleranceError.not_finite(2)}" == "component 2 of the tolerance isn't finite"
   expect "{ToleranceError.fraction_above_one(1)}"
     == "component 1 of the tolerance has a fraction above 1"
+  expect "{ToleranceError.zero_period(1)}" == "component 1 of the tolerance has a period of 0"
   expect "{ToleranceError.empty}" == "the tolerance has no components"
   expect "{ToleranceError.wrong_size(Sizes { expected: 1, found: 2 })}"
     == "the tolerance has 2 components, not 1"

@@ -37,6 +37,26 @@ test "a floor of 0 lets only zero match zero" {
   expect put(edit map, -5e-324) == (2, :created)
 }
 
+test "circular numbers meet across the place where the circle closes, and are kept as given" {
+  var map = map_of(:circular(period: 360.0, limit: 2.0))
+  expect put(edit map, 359.0) == (0, :created)
+  for key in [1.0, -1.0, 721.0] { expect put(edit map, key) == (0, :joined) }
+  expect put(edit map, 1.5) == (1, :created)
+  expect put(edit map, 0.25) == (0, :ambiguous([0, 1]))
+  expect map.entry(0)?.representative == [359.0]
+  expect map.readings_of(0).map(reading => reading.key[0]) == [359.0, 1.0, -1.0, 721.0, 0.25]
+
+  expect put(edit map, 180.0) == (2, :created)
+  for key in [-180.0, 178.0, -178.0] { expect put(edit map, key) == (2, :joined) }
+  expect put(edit map, 177.5) == (3, :created)
+}
+
+test "a circular limit may be half the period" {
+  var map = TolerantMap<Int>.new_with_kinds([:plain(1.0), :circular(360.0, 180.0)])
+  expect map.insert([0.0, 0.0], 0).outcome == :created
+  expect map.insert([0.0, 180.0], 0).outcome == :joined
+}
+
 test "a list of numbers means all plain" {
   var map = TolerantMap<Int>.new([0.5, 2.0])
   expect map.tolerance() == [:plain(0.5), :plain(2.0)]
@@ -73,4 +93,13 @@ test "a fraction is from 0 to 1, and a floor is finite and not negative" {
   bad = each(F64.nan(), F64.infinity(), -F64.infinity())
   expect_refusal(:relative(bad, 0.0), :not_finite(1))
   expect_refusal(:relative(-0.5, bad), :not_finite(1))
+}
+
+test "a period is above 0, and its limit is finite and not negative" {
+  expect_refusal(:circular(each(0.0, -0.0), 1.0), :zero_period(1))
+  expect_refusal(:circular(-360.0, 1.0), :negative(1))
+  expect_refusal(:circular(0.0, -1.0), :negative(1))
+  bad = each(F64.nan(), F64.infinity(), -F64.infinity())
+  expect_refusal(:circular(bad, 1.0), :not_finite(1))
+  expect_refusal(:circular(360.0, bad), :not_finite(1))
 }

@@ -22,12 +22,22 @@ type Model {
   rows_made: Int = 0,
 }
 
+fn moved(x: F64, period: F64) -> F64 {
+  rest = x % period
+  if rest >= period - rest { return rest - period }
+  if -rest > period + rest { rest + period } else { rest }
+}
+
 fn gap_and_allowance(kind: Kind, x: F64, y: F64) -> (F64, F64) {
   match kind {
     :plain(limit) => ((x - y).abs(), limit)
     :relative(fraction, floor) => {
       smaller = if x.abs() < y.abs() { x.abs() } else { y.abs() }
       ((x - y).abs(), if floor > fraction * smaller { floor } else { fraction * smaller })
+    }
+    :circular(period, limit) => {
+      direct = (moved(x, period) - moved(y, period)).abs()
+      (min(direct, period - direct), limit)
     }
   }
 }
@@ -230,8 +240,9 @@ test "it agrees with the model when dozens of entries are eligible, and most of 
 
 fn draw_kind(scale: F64, edit rng: random.Rng) -> Kind {
   limit = F64(rng.below(4)) * 0.1 * scale
-  match rng.below(2) {
+  match rng.below(3) {
     0 => :plain(limit)
+    1 => :circular([0.5, 1.3, 3.6, 17.0][rng.below(4)] * scale, limit)
     else => :relative([0.0, 0.01, 0.1, 0.25, 1.0][rng.below(5)], limit)
   }
 }
