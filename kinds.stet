@@ -9,6 +9,12 @@ pub type Kind =
   | relative(fraction: F64, floor: F64)
   // The gap is the shorter way round a circle, and the allowance is the limit.
   | circular(period: F64, limit: F64)
+  // The gap is the difference between the counts, and the allowance is `steps`. A number's count is
+  // the nearest whole number of steps, with halves away from zero.
+  | stepped(step: F64, steps: Int)
+
+// This is 2^52, so the difference between two counts is exact.
+const max_count = 4_503_599_627_370_496.0
 
 internal fn all_plain(limits: [F64]) -> List<Kind> { limits.map(limit => Kind.plain(limit)) }
 
@@ -19,14 +25,21 @@ internal fn Kind.position(self, x: F64) -> F64 {
   match self {
     :plain(_) | :relative(..) => x
     :circular(period, _) => wrap(x, period)
+    :stepped(step, _) => (x / step).round()
   }
+}
+
+internal fn Kind.can_count(self, x: F64) -> Bool {
+  claim result == is_countable(self, x)
+
+  self is not :stepped(..) or @position(x).abs() <= max_count
 }
 
 // Whether every number is its own position.
 internal fn Kind.keeps_numbers(self) -> Bool {
   match self {
     :plain(_) | :relative(..) => true
-    :circular(..) => false
+    :circular(..) | :stepped(..) => false
   }
 }
 
@@ -84,6 +97,7 @@ fn Kind.allowance(self, x: F64, y: F64) -> F64 {
   match self {
     :plain(limit) | :circular(_, limit) => limit
     :relative(fraction, floor) => max(fraction * min(x.abs(), y.abs()), floor)
+    :stepped(_, steps) => F64(steps)
   }
 }
 
@@ -97,6 +111,7 @@ internal fn Kind.is_far(self, x: F64, span: Span) -> Bool {
   match self {
     :plain(limit) => span.is_beyond(x, limit)
     :relative(..) => span.is_beyond(x, @allowance(x, max(span.least.abs(), span.most.abs())))
+    :stepped(_, steps) => span.is_beyond(x, F64(steps))
     :circular(_, limit) => {
       span.is_beyond(x, limit) and not @meets_round(max(x - span.least, span.most - x))
     }
@@ -131,13 +146,20 @@ pub spec fn is_kind(kind: Kind) -> Bool {
     :plain(limit) => is_setting(limit)
     :relative(fraction, floor) => is_setting(fraction) and fraction <= 1.0 and is_setting(floor)
     :circular(period, limit) => is_setting(period) and period > 0.0 and is_setting(limit)
+    :stepped(step, steps) => is_setting(step) and step > 0.0 and steps >= 0
   }
+}
+
+// Only a stepped component refuses a finite number.
+pub spec fn is_countable(kind: Kind, x: F64) -> Bool {
+  if kind is :stepped(step, _) { (x / step).round().abs() <= 4_503_599_627_370_496.0 }
 }
 
 pub spec fn position_of(kind: Kind, x: F64) -> F64 {
   match kind {
     :plain(_) | :relative(..) => x
     :circular(period, _) => wrap(x, period)
+    :stepped(step, _) => (x / step).round()
   }
 }
 
@@ -153,6 +175,7 @@ spec fn allowance_of(kind: Kind, x: F64, y: F64) -> F64 {
   match kind {
     :plain(limit) | :circular(_, limit) => limit
     :relative(fraction, floor) => max(fraction * min(x.abs(), y.abs()), floor)
+    :stepped(_, steps) => F64(steps)
   }
 }
 

@@ -2,10 +2,11 @@
 
 part proofs/tolerance
 
-import ./kinds { Kind, are_close, is_kind, is_setting, position_of, share_of }
+import ./ids { ReadingId }
+import ./kinds { Kind, are_close, is_countable, is_kind, is_setting, position_of, share_of }
 
 // Why a key was refused. Components are counted from 0.
-pub type KeyError = wrong_size(Sizes) | not_finite(Int)
+pub type KeyError = wrong_size(Sizes) | not_finite(Int) | count_too_large(Int)
 
 // Why a tolerance was refused. It has the wrong size if it doesn't fit the keys of an existing map.
 pub type ToleranceError =
@@ -14,7 +15,10 @@ pub type ToleranceError =
   | negative(Int)
   | fraction_above_one(Int)
   | zero_period(Int)
+  | zero_step(Int)
   | wrong_size(Sizes)
+  // This is the oldest of the map's readings that has a count above 2^52 under the new tolerance.
+  | count_too_large(reading: ReadingId, component: Int)
 
 pub data Sizes { expected: Int, found: Int }
 
@@ -27,6 +31,7 @@ KeyError is Shown {
     match self {
       :wrong_size(sizes) => "the key has {sizes}"
       :not_finite(axis) => "component {axis} of the key isn't finite"
+      :count_too_large(axis) => "component {axis} of the key is more than 2^52 steps from 0"
     }
   }
 }
@@ -39,7 +44,11 @@ ToleranceError is Shown {
       :negative(axis) => "component {axis} of the tolerance is negative"
       :fraction_above_one(axis) => "component {axis} of the tolerance has a fraction above 1"
       :zero_period(axis) => "component {axis} of the tolerance has a period of 0"
+      :zero_step(axis) => "component {axis} of the tolerance has a step of 0"
       :wrong_size(sizes) => "the tolerance has {sizes}"
+      :count_too_large(reading, axis) => {
+        "component {axis} of reading {reading} would be more than 2^52 steps from 0"
+      }
     }
   }
 }
@@ -75,6 +84,10 @@ fn check_kind(kind: Kind, axis: Int) fails ToleranceError {
       check_settings([period, limit], axis)
       if period == 0.0 { fail :zero_period(axis) }
     }
+    :stepped(step, steps) => {
+      check_settings([step, F64(steps)], axis)
+      if step == 0.0 { fail :zero_step(axis) }
+    }
   }
 }
 
@@ -93,6 +106,22 @@ pub fn Tolerance.check_key(self, key: [F64]) fails KeyError {
   }
 
   if key.find_where(x => not x.is_finite()) is some(axis) { fail :not_finite(axis) }
+  if @find_uncountable(key) is some(axis) { fail :count_too_large(axis) }
+}
+
+// Returns a key's first component whose count is too large.
+pub fn Tolerance.find_uncountable(self, key: [F64]) -> Int? {
+  require key.size == @kinds.size
+
+  claim (result is none) == every axis, kind in @kinds { is_countable(kind, key[axis]) }
+  claim if result is some(axis) { is_first_uncountable(@kinds, key, axis) }
+
+  if @keeps_keys { return none }
+  for axis, kind in @kinds {
+    if not kind.can_count(key[axis]) { return axis }
+  }
+
+  none
 }
 
 // Returns where each of a key's components lies on its kind's scale.
@@ -172,7 +201,16 @@ pub spec fn is_tolerance(kinds: [Kind]) -> Bool {
 }
 
 pub spec fn is_key(kinds: [Kind], key: [F64]) -> Bool {
-  key.size == kinds.size and every x in key { x.is_finite() }
+  key.size == kinds.size
+    and (every x in key { x.is_finite() })
+    and every axis, kind in kinds { is_countable(kind, key[axis]) }
+}
+
+pub spec fn is_first_uncountable(kinds: [Kind], key: [F64], axis: Int) -> Bool {
+  key.size == kinds.size
+    and 0 <= axis < kinds.size
+    and not is_countable(kinds[axis], key[axis])
+    and every earlier in 0..axis { is_countable(kinds[earlier], key[earlier]) }
 }
 
 pub spec fn positions_of(kinds: [Kind], key: [F64]) -> [F64] {

@@ -27,6 +27,10 @@ test "a refusal says what's wrong" {
   expect "{ToleranceError.fraction_above_one(1)}"
     == "component 1 of the tolerance has a fraction above 1"
   expect "{ToleranceError.zero_period(1)}" == "component 1 of the tolerance has a period of 0"
+  expect "{ToleranceError.zero_step(1)}" == "component 1 of the tolerance has a step of 0"
+  expect "{KeyError.count_too_large(1)}" == "component 1 of the key is more than 2^52 steps from 0"
+  expect "{ToleranceError.count_too_large(reading: 2, component: 0)}"
+    == "component 0 of reading 2 would be more than 2^52 steps from 0"
   expect "{ToleranceError.empty}" == "the tolerance has no components"
   expect "{ToleranceError.wrong_size(Sizes { expected: 1, found: 2 })}"
     == "the tolerance has 2 components, not 1"

@@ -14,7 +14,7 @@ must only panic explicitly
 import ./grouping { Grouping, next_number, one_more_placed }
 import ./ids
 import ./kinds { all_plain, is_setting }
-import ./tolerance { Tolerance, is_key, is_tolerance }
+import ./tolerance { Tolerance, is_first_uncountable, is_key, is_tolerance }
 
 pub type EntryId = ids.EntryId
 pub type ReadingId = ids.ReadingId
@@ -34,7 +34,7 @@ pub type TolerantMap<V: Owned> {
   readings: Map<ReadingId, Reading<V>>,
   next_id: ReadingId,
 }
-  // Every reading has a finite key, which lies within tolerance of its representative.
+  // Every reading has an acceptable key, which lies within tolerance of its representative.
   claim every _, reading in @readings {
     is_key(@grouping.tolerance.kinds, reading.key)
       and @grouping.is_eligible(reading.entry, reading.key)
@@ -201,7 +201,10 @@ pub fn TolerantMap.regroup_with_kinds(edit self, tolerance: [Kind]) -> List<Plac
     fails ToleranceError {
   spec keys = (old self).keys_oldest_first()
 
-  claim succeeds == (is_tolerance(tolerance) and tolerance.size == (old self).tolerance().size)
+  claim succeeds
+    == (is_tolerance(tolerance)
+      and tolerance.size == (old self).tolerance().size
+      and every _, reading in old @readings { is_key(tolerance, reading.key) })
   claim if fails { identical(self, old self) } else { identical(@tolerance(), tolerance) }
   claim have_same_contents(@readings, old @readings) and @next_id == old @next_id
   claim if succeeds { @is_regrouping_of(old self, result) }
@@ -209,6 +212,8 @@ pub fn TolerantMap.regroup_with_kinds(edit self, tolerance: [Kind]) -> List<Plac
   checked = Tolerance.new(tolerance)
   expected = @tolerance().size
   if tolerance.size != expected { fail :wrong_size(Sizes { expected, found: tolerance.size }) }
+
+  if @oldest_uncountable(checked) is some((id, axis)) { fail :count_too_large(id, axis) }
 
   // The ids carry on, so that one from before can't find an unrelated entry.
   var regrouped = Grouping.new(checked, @grouping.next_id), placements = List<Placement>()
@@ -248,6 +253,28 @@ pub fn TolerantMap.regroup_with_kinds(edit self, tolerance: [Kind]) -> List<Plac
 
   @grouping = regrouped
   placements
+}
+
+// Returns the oldest reading that a tolerance would refuse, and the component that's at fault.
+fn TolerantMap.oldest_uncountable(self, tolerance: Tolerance) -> (ReadingId, Int)? {
+  proved require tolerance.kinds.size == @tolerance().size
+
+  claim if result is some((id, axis)) {
+    @readings.get(id) is some(reading) and is_first_uncountable(tolerance.kinds, reading.key, axis)
+  }
+
+  claim every other, reading in @readings {
+    is_key(tolerance.kinds, reading.key) or (result is some((id, _)) and id <= other)
+  }
+
+  // A withdrawal changes the order that the readings are stored in.
+  var oldest: (ReadingId, Int)? = none
+  for id, reading in @readings {
+    axis = tolerance.find_uncountable(reading.key) else continue
+    if not (oldest is some((other, _)) and other < id) { oldest = (id, axis) }
+  }
+
+  oldest
 }
 
 // Returns the entry that a reading with this key would join, or none if it would begin a new one.
@@ -341,8 +368,9 @@ pub fn TolerantMap.entry_count(self) -> Size { @grouping.entries.size }
 
 pub fn TolerantMap.reading_count(self) -> Size { @readings.size }
 
-// Returns each component's kind, which `new_with_kinds` and `regroup_with_kinds` both take.
-pub fn TolerantMap.tolerance(self) -> [Kind] { @grouping.tolerance.kinds }
+// Returns each component's kind, which `new_with_kinds` and `regroup_with_kinds` both take. It's a
+// copy, so that it can be passed to a regrouping of the same map.
+pub fn TolerantMap.tolerance(self) -> List<Kind> { @grouping.tolerance.kinds }
 
 // The laws in proved.stet need these two.
 internal spec fn TolerantMap.next_reading_id(self) -> ReadingId { @next_id }

@@ -1,6 +1,6 @@
 // Examples of each kind of tolerance. Entries are numbered from 0, oldest first.
 
-import tolerantmap { Kind, Outcome, ToleranceError, TolerantMap }
+import tolerantmap { EntryId, Kind, Outcome, Placement, ToleranceError, TolerantMap }
 
 fn map_of(kind: Kind) -> TolerantMap<Int> { TolerantMap<Int>.new_with_kinds([kind]) }
 
@@ -57,6 +57,105 @@ test "a circular limit may be half the period" {
   expect map.insert([0.0, 180.0], 0).outcome == :joined
 }
 
+test "stepped numbers are compared by their counts" {
+  var map = map_of(:stepped(step: 0.1, steps: 1))
+  expect put(edit map, 1.0) == (0, :created)
+  expect put(edit map, 1.1) == (0, :joined)
+  expect put(edit map, 1.14) == (0, :joined)
+  expect put(edit map, 1.16) == (1, :created)
+  expect map.entry(1)?.representative == [1.16]
+  expect map.readings_of(0).map(reading => reading.key[0]) == [1.0, 1.1, 1.14]
+
+  map = map_of(:stepped(step: 0.1, steps: 2))
+  expect put(edit map, 0.1) == (0, :created)
+  expect put(edit map, 0.5) == (1, :created)
+  expect put(edit map, 0.3) == (0, :ambiguous([0, 1]))
+}
+
+test "half a step is counted away from zero" {
+  var map = map_of(:stepped(step: 0.5, steps: 0))
+  expect put(edit map, 0.25) == (0, :created)
+  expect put(edit map, 0.5) == (0, :joined)
+  expect put(edit map, 0.0) == (1, :created)
+  expect put(edit map, -0.25) == (2, :created)
+  expect put(edit map, F64(0.25).nextafter(0.0)) == (1, :joined)
+}
+
+test "neighboring tenths always meet, though a decimal halfway between may round either way" {
+  for n in -1000..1000 {
+    var map = map_of(:stepped(step: 0.1, steps: 1))
+    _ = put(edit map, F64(n) / 10.0)
+    expect map.find([F64(n + 1) / 10.0]) == EntryId(0) and map.find([F64(n + 2) / 10.0]) is none
+  }
+
+  var map = map_of(:stepped(step: 0.1, steps: 0))
+  for key in [0.1, 0.2, 0.3] { _ = put(edit map, key) }
+  expect map.find([0.15]) == EntryId(0) and map.find([0.25]) == EntryId(2)
+}
+
+test "shares are compared whatever their kinds" {
+  var map = TolerantMap<Int>.new_with_kinds([
+    :relative(fraction: 0.25, floor: 0.0),
+    :circular(period: 24.0, limit: 2.0),
+    :stepped(step: 0.1, steps: 2),
+  ])
+
+  expect map.insert([12.0, 23.0, 0.4], 0).outcome == :created
+  expect map.insert([8.0, 0.0, 0.5], 1).outcome == :created
+  expect map.eligible([10.0, 1.0, 0.4]) == [1, 0]
+}
+
+test "a count above 2^52 is refused, and uses up no id" {
+  var map = map_of(:stepped(step: 1.0, steps: 1))
+  expect put(edit map, 4_503_599_627_370_496.0) == (0, :created)
+  expect put(edit map, -4_503_599_627_370_496.0) == (1, :created)
+  key = each(4_503_599_627_370_497.0, -4_503_599_627_370_497.0)
+  expect map.insert([key], 0) fails :count_too_large(0)
+  expect map.find([key]) fails :count_too_large(0)
+  expect map.eligible([key]) fails :count_too_large(0)
+  expect map.insert([0.0], 0).reading == 2
+}
+
+test "a count is checked after a key's size and finiteness, and the first is named" {
+  map = TolerantMap<Int>.new_with_kinds([:circular(1.0, 0.0), :stepped(1e-9, 1), :stepped(1.0, 1)])
+  expect map.find([0.0, 1e300]) fails :wrong_size(_)
+  expect map.find([0.0, 1e300, F64.nan()]) fails :not_finite(2)
+  expect map.find([1e300, 1e300, 1e300]) fails :count_too_large(1)
+  expect map.find([1e300, 0.0, 1e300]) fails :count_too_large(2)
+}
+
+test "regrouping may change a kind, unless that would refuse a reading" {
+  var map = map_of(:plain(1.0))
+  for at, key in [359.5, 0.25, 1e300] { expect put(edit map, key) == (at, :created) }
+  before = copy map
+  expect map.regroup_with_kinds([:stepped(0.1, 1)]) fails :count_too_large(2, 0)
+  expect map == before
+
+  _ = map.withdraw(2)
+  expect map.regroup_with_kinds([:circular(360.0, 1.0)]) == [
+    Placement { reading: 0, entry: 3, outcome: :created },
+    Placement { reading: 1, entry: 3, outcome: :joined },
+  ]
+  expect map.entry(3)?.representative == [359.5]
+  expect map.regroup_with_kinds(map.tolerance()).map(placement => placement.entry) == [4, 4]
+}
+
+test "a refused regrouping names the oldest reading that's still there" {
+  var map = TolerantMap<Int>.new([1e301, 1e301])
+  for key in [[1e300, 0.0], [0.0, 0.0], [0.0, 1e300], [1e300, 1e300]] { _ = map.insert(key, 0) }
+  stepped = List.filled(2, Kind.stepped(1.0, 1))
+  expect map.regroup_with_kinds(stepped[..1]) fails :wrong_size(_)
+  expect map.regroup_with_kinds(stepped) fails :count_too_large(0, 0)
+  _ = map.withdraw(0)
+  expect map.regroup_with_kinds(stepped) fails :count_too_large(2, 1)
+  _ = map.withdraw(2)
+  expect map.regroup_with_kinds(stepped) fails :count_too_large(3, 0)
+
+  // The representative is still [1e300, 0], but its reading has gone.
+  _ = map.withdraw(3)
+  expect map.regroup_with_kinds(stepped).size == 1
+}
+
 test "a list of numbers means all plain" {
   var map = TolerantMap<Int>.new([0.5, 2.0])
   expect map.tolerance() == [:plain(0.5), :plain(2.0)]
@@ -102,4 +201,11 @@ test "a period is above 0, and its limit is finite and not negative" {
   bad = each(F64.nan(), F64.infinity(), -F64.infinity())
   expect_refusal(:circular(bad, 1.0), :not_finite(1))
   expect_refusal(:circular(360.0, bad), :not_finite(1))
+}
+
+test "a step is above 0, and the number of steps isn't negative" {
+  expect_refusal(:stepped(each(0.0, -0.0), 1), :zero_step(1))
+  expect_refusal(:stepped(-0.1, 1), :negative(1))
+  expect_refusal(:stepped(0.1, each(-1, Int.min_value())), :negative(1))
+  expect_refusal(:stepped(each(F64.nan(), F64.infinity()), 1), :not_finite(1))
 }

@@ -39,6 +39,7 @@ fn gap_and_allowance(kind: Kind, x: F64, y: F64) -> (F64, F64) {
       direct = (moved(x, period) - moved(y, period)).abs()
       (min(direct, period - direct), limit)
     }
+    :stepped(step, steps) => (((x / step).round() - (y / step).round()).abs(), F64(steps))
   }
 }
 
@@ -240,9 +241,10 @@ test "it agrees with the model when dozens of entries are eligible, and most of 
 
 fn draw_kind(scale: F64, edit rng: random.Rng) -> Kind {
   limit = F64(rng.below(4)) * 0.1 * scale
-  match rng.below(3) {
+  match rng.below(4) {
     0 => :plain(limit)
     1 => :circular([0.5, 1.3, 3.6, 17.0][rng.below(4)] * scale, limit)
+    2 => :stepped([0.1, 0.2, 0.25][rng.below(3)] * scale, rng.below(3))
     else => :relative([0.0, 0.01, 0.1, 0.25, 1.0][rng.below(5)], limit)
   }
 }
