@@ -79,7 +79,7 @@ pub fn Grouping.eligible(self, key: [F64]) -> List<EntryId> {
   claim @is_ranking(result, key, Int(@next_id))
 
   var ids = List<EntryId>()
-  if @tolerance.keeps_keys {
+  if @tolerance.is_plain() {
     @tree.search(key, @tolerance, edit ids)
   } else {
     @tree.search(@tolerance.position(key), @tolerance, edit ids)

@@ -61,7 +61,8 @@ fn Spans.widen(edit self, cut: Cut, key: [F64]) {
     if (old self).hold(cut, other) { @hold(cut, other) }
   }
 
-  if cut.is_low(key) { @low.widen(key[cut.axis]) } else { @high.widen(key[cut.axis]) }
+  edit side = if cut.is_low(key) { @low } else { @high }
+  side.widen(key[cut.axis])
 }
 
 pub fn Tree.new() -> Tree {
@@ -275,8 +276,8 @@ fn choose_cut(points: [Point], tolerance: Tolerance) -> Cut? {
     (least, most) = (values.first() else continue, values.last() else continue)
 
     // The values outside this range reach the other end of a circle, wherever it's cut.
-    start = values.count(x => kind.meets_round(most - x))
-    end = values.size - values.count(x => kind.meets_round(x - least))
+    start = values.find_where(x => not kind.meets_round(most - x)) else values.size
+    end = (values.find_last_where(x => not kind.meets_round(x - least)) else -1) + 1
 
     // The values in this range would search both sides of a cut. It only moves up, as the cut does.
     var near_start = start, near_end = 0

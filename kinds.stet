@@ -35,14 +35,6 @@ internal fn Kind.can_count(self, x: F64) -> Bool {
   self is not :stepped(..) or @position(x).abs() <= max_count
 }
 
-// Whether every number is its own position.
-internal fn Kind.keeps_numbers(self) -> Bool {
-  match self {
-    :plain(_) | :relative(..) => true
-    :circular(..) | :stepped(..) => false
-  }
-}
-
 // Moves a number by whole periods, to be at least minus half the period and less than half of it.
 // Nothing here rounds, though halving the period could.
 fn wrap(x: F64, period: F64) -> F64 {
@@ -81,15 +73,29 @@ internal fn Kind.covers(self, x: F64, y: F64) -> Bool {
   @gap(x, y) <= @allowance(x, y)
 }
 
-internal fn Kind.share(self, x: F64, y: F64) -> F64 {
-  claim identical(result, share_of(self, x, y))
+// Returns the share of their allowance that two numbers' gap takes up. These aren't positions.
+internal fn Kind.share(self, a: F64, b: F64) -> F64 {
+  claim identical(result, share_of(self, position_of(self, a), position_of(self, b)))
 
-  allowance = @allowance(x, y)
-  if allowance == 0.0 { 0.0 } else { @gap(x, y) / allowance }
+  (x, y) = (@position(a), @position(b))
+  portion(@gap(x, y), @allowance(x, y))
+}
+
+// These two are `covers` and `share` for a plain component.
+pub fn plain_covers(limit: F64, x: F64, y: F64) -> Bool { x - y <= limit and y - x <= limit }
+
+pub fn plain_share(limit: F64, x: F64, y: F64) -> F64 { portion(difference(x, y), limit) }
+
+fn portion(gap: F64, allowance: F64) -> F64 {
+  if allowance == 0.0 { 0.0 } else { gap / allowance }
+}
+
+fn difference(x: F64, y: F64) -> F64 {
+  (if x > y { x - y } else { y - x }).abs()
 }
 
 fn Kind.gap(self, x: F64, y: F64) -> F64 {
-  direct = max(x - y, y - x)
+  direct = difference(x, y)
   if self is :circular(period, _) { min(direct, (period - direct).abs()) } else { direct }
 }
 
@@ -103,7 +109,7 @@ fn Kind.allowance(self, x: F64, y: F64) -> F64 {
 
 // Returns true only if nothing in a span is within tolerance of x. It weighs the least gap that the
 // span could give against the greatest allowance.
-internal fn Kind.is_far(self, x: F64, span: Span) -> Bool {
+internal inline fn Kind.is_far(self, x: F64, span: Span) -> Bool {
   claim if result and is_kind(self) {
     every y: F64 { not (span.holds(y) and are_close(self, x, y)) }
   }

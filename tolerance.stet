@@ -3,7 +3,10 @@
 part proofs/tolerance
 
 import ./ids { ReadingId }
-import ./kinds { Kind, are_close, is_countable, is_kind, is_setting, position_of, share_of }
+import ./kinds {
+  Kind, are_close, is_countable, is_kind, is_setting, plain_covers, plain_share, position_of,
+  share_of,
+}
 
 // Why a key was refused. Components are counted from 0.
 pub type KeyError = wrong_size(Sizes) | not_finite(Int) | count_too_large(Int)
@@ -56,11 +59,12 @@ ToleranceError is Shown {
 // The kind of each component of a key.
 pub type Tolerance {
   pub readonly kinds: List<Kind>,
-  // Whether every key is its own position, which saves working that out.
-  pub readonly keeps_keys: Bool,
+  // The limits, if every component is plain. Loops over these are faster, since they don't have to
+  // ask each component for its kind.
+  limits: List<F64>?,
 }
   claim is_tolerance(@kinds)
-  claim @keeps_keys == every kind in @kinds { kind.keeps_numbers() }
+  claim if @limits is some(limits) { are_plain(@kinds, limits) }
 
 pub fn Tolerance.new(kinds: [Kind]) -> Tolerance fails ToleranceError {
   claim succeeds == is_tolerance(kinds)
@@ -68,8 +72,23 @@ pub fn Tolerance.new(kinds: [Kind]) -> Tolerance fails ToleranceError {
 
   if kinds.is_empty() { fail :empty }
   for axis, kind in kinds { check_kind(kind, axis) }
-  Tolerance { kinds, keeps_keys: kinds.all(kind => kind.keeps_numbers()) }
+  Tolerance { kinds, limits: plain_limits(kinds) }
 }
+
+fn plain_limits(kinds: [Kind]) -> List<F64>? {
+  claim if result is some(limits) { are_plain(kinds, limits) }
+
+  var limits = List<F64>()
+  for kind in kinds {
+    :plain(limit) = kind else return none
+    limits.push(limit)
+  }
+
+  limits
+}
+
+// If this is true, every key is its own position.
+pub fn Tolerance.is_plain(self) -> Bool { @limits is not none }
 
 fn check_kind(kind: Kind, axis: Int) fails ToleranceError {
   claim succeeds == is_kind(kind)
@@ -116,7 +135,7 @@ pub fn Tolerance.find_uncountable(self, key: [F64]) -> Int? {
   claim (result is none) == every axis, kind in @kinds { is_countable(kind, key[axis]) }
   claim if result is some(axis) { is_first_uncountable(@kinds, key, axis) }
 
-  if @keeps_keys { return none }
+  if @is_plain() { return none }
   for axis, kind in @kinds {
     if not kind.can_count(key[axis]) { return axis }
   }
@@ -139,11 +158,11 @@ pub fn Tolerance.covers(self, a: [F64], b: [F64]) -> Bool {
 
   claim result == are_all_close(@kinds, a, b)
 
-  for axis, kind in @kinds {
-    if not kind.covers(a[axis], b[axis]) { return false }
+  if @limits is some(limits) {
+    every axis, limit in limits { plain_covers(limit, a[axis], b[axis]) }
+  } else {
+    every axis, kind in @kinds { kind.covers(a[axis], b[axis]) }
   }
-
-  true
 }
 
 // Returns the share of its allowance that each component's gap takes up, largest first. Of two such
@@ -155,7 +174,11 @@ pub fn Tolerance.distance(self, a: [F64], b: [F64]) -> List<F64> {
     is_permutation(result, shares_of(@kinds, a, b)) and is_largest_first(result)
   }
 
-  var shares = List.filled_by(@kinds.size, axis => share(@kinds[axis], a[axis], b[axis]))
+  var shares = if @limits is some(limits) {
+    List.filled_by(limits.size, axis => plain_share(limits[axis], a[axis], b[axis]))
+  } else {
+    List.filled_by(@kinds.size, axis => @kinds[axis].share(a[axis], b[axis]))
+  }
 
   // No share is a NaN, so they can be sorted.
   prove if is_within(@kinds, a, b) {
@@ -176,28 +199,28 @@ pub fn Tolerance.largest_share(self, a: [F64], b: [F64]) -> F64 {
 
   claim if is_within(@kinds, a, b) { is_largest_of(result, shares_of(@kinds, a, b)) }
 
-  var largest = 0.0
-  for axis, kind in @kinds {
-    invariant if is_within(@kinds, a, b) {
-      every i in 0..axis { shares_of(@kinds, a, b)[i] <= largest }
-    }
-
-    invariant if is_within(@kinds, a, b) {
-      (axis == 0 and largest == 0.0) or any i in 0..axis { shares_of(@kinds, a, b)[i] == largest }
-    }
-
-    largest = max(largest, share(kind, a[axis], b[axis]))
+  if @limits is some(limits) {
+    largest_of(limits.size, axis => plain_share(limits[axis], a[axis], b[axis]))
+  } else {
+    largest_of(@kinds.size, axis => @kinds[axis].share(a[axis], b[axis]))
   }
-
-  largest
 }
 
-fn share(kind: Kind, x: F64, y: F64) -> F64 { kind.share(kind.position(x), kind.position(y)) }
+inline fn largest_of(size: Size, share: pure fn(Int) -> F64) -> F64 {
+  var largest = 0.0
+  for axis in 0..size { largest = max(largest, share(axis)) }
+  largest
+}
 
 // The package's claims are written in terms of these definitions.
 
 pub spec fn is_tolerance(kinds: [Kind]) -> Bool {
   kinds.size > 0 and every kind in kinds { is_kind(kind) }
+}
+
+pub spec fn are_plain(kinds: [Kind], limits: [F64]) -> Bool {
+  kinds.size == limits.size
+    and every axis, limit in limits { identical(kinds[axis], Kind.plain(limit)) }
 }
 
 pub spec fn is_key(kinds: [Kind], key: [F64]) -> Bool {

@@ -14,7 +14,7 @@ must only panic explicitly
 import ./grouping { Grouping, next_number, one_more_placed }
 import ./ids
 import ./kinds { all_plain, is_setting }
-import ./tolerance { Tolerance, is_first_uncountable, is_key, is_tolerance }
+import ./tolerance { Tolerance, are_plain, is_first_uncountable, is_key, is_tolerance }
 
 pub type EntryId = ids.EntryId
 pub type ReadingId = ids.ReadingId
@@ -379,11 +379,6 @@ internal spec fn TolerantMap.next_entry_id(self) -> EntryId { @grouping.next_id 
 
 spec fn are_limits(limits: [F64]) -> Bool {
   limits.size > 0 and every limit in limits { is_setting(limit) }
-}
-
-spec fn are_plain(tolerance: [Kind], limits: [F64]) -> Bool {
-  tolerance.size == limits.size
-    and every axis, limit in limits { identical(tolerance[axis], Kind.plain(limit)) }
 }
 
 spec fn TolerantMap.keys_oldest_first(self) -> [List<F64>] {
