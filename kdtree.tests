@@ -50,6 +50,30 @@ test "a search finds what a scan does, as points come and go" {
   expect tree == :leaf([])
 }
 
+test "a search finds what a scan does, whatever the kinds" {
+  scale = each(5e-324, 0.1, 4e306)
+  kinds: List<Kind> = [
+    :relative(0.25, 2.0 * scale),
+    :relative(1.0, 0.0),
+    :circular(41.0 * scale, 3.0 * scale),
+    :circular(40.0 * scale, 19.0 * scale),
+    :stepped(2.0 * scale, 1),
+  ]
+
+  tolerance = Tolerance.new([kinds[each(0..5)], kinds[each(0..5)]])
+  var rng = random.new(5), tree = Tree.new(), kept = List<Point>()
+  for id in 0..400 {
+    key = tolerance.position(List.filled_by(2, _ => F64(rng.below(81) - 40) * scale))
+    scanned = kept.filter(point => tolerance.covers(key, point.key)).map(point => point.id)
+    expect tree.ids_near(key, tolerance) == scanned
+
+    tree.add(Point { id: EntryId(id), key }, tolerance)
+    kept.push(Point { id: EntryId(id), key })
+  }
+
+  expect tree.depth() > 3
+}
+
 test "keys that arrive in order make a shallow tree" {
   step = each(1.0, -1.0)
   tree = tree_of(List.filled_by(4096, i => [step * F64(i)]), plain([0.5]))

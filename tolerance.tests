@@ -1,4 +1,4 @@
-import ./kinds { all_plain }
+import ./kinds { Kind, all_plain }
 
 fn plain(limits: [F64]) -> Tolerance { Tolerance.new(all_plain(limits)) }
 
@@ -66,4 +66,22 @@ test "a distance is each gap's share of its limit, largest first" {
   expect tolerance.distance([0.0, 0.0], [0.5, -75.0]) == [0.75, 0.5]
   expect tolerance.distance([3.0, 4.0], [3.0, 4.0]) == [0.0, 0.0]
   expect tolerance.largest_share([0.0, 0.0], [0.5, -75.0]) == 0.75
+}
+
+test "within tolerance, and the shares, don't depend on which key is the representative" (
+  kind: Kind,
+  a: F64,
+  b: F64,
+) {
+  tolerance = Tolerance.new([kind]) catch _ { return }
+  for key in [a, b] {
+    tolerance.check_key([key]) catch _ { return }
+  }
+
+  (x, y) = (tolerance.position([a]), tolerance.position([b]))
+  expect tolerance.covers(x, y) == tolerance.covers(y, x)
+  if tolerance.covers(x, y) {
+    expect tolerance.distance([a], [b]) == tolerance.distance([b], [a])
+    expect 0.0 <= tolerance.largest_share([a], [b]) <= 1.0
+  }
 }

@@ -1,7 +1,7 @@
 // Compares the map with a slow model that's written from the spec, and calls none of its code.
 
 import random
-import tolerantmap { EntryId, Kind, Outcome, Placement, ReadingId, TolerantMap }
+import tolerantmap { EntryId, Kind, Outcome, Placement, ReadingId, ToleranceError, TolerantMap }
 
 data Anchor { id: EntryId, key: List<F64> }
 data Row { id: ReadingId, key: List<F64>, value: Value, entry: EntryId }
@@ -41,6 +41,14 @@ fn gap_and_allowance(kind: Kind, x: F64, y: F64) -> (F64, F64) {
     }
     :stepped(step, steps) => (((x / step).round() - (y / step).round()).abs(), F64(steps))
   }
+}
+
+fn find_uncountable(tolerance: [Kind], key: [F64]) -> Int? {
+  for axis, kind in tolerance {
+    if kind is :stepped(step, _) and (key[axis] / step).round().abs() > F64(1 << 52) { return axis }
+  }
+
+  none
 }
 
 fn is_within(tolerance: [Kind], a: [F64], b: [F64]) -> Bool {
@@ -110,6 +118,15 @@ fn Pair.insert(edit self, key: [F64]) {
     return
   }
 
+  if find_uncountable(@model.tolerance, key) is some(axis) {
+    _ = @map.insert(key, value_for(1)) catch e {
+      expect e == :count_too_large(axis)
+      return
+    }
+
+    panic("a key with too large a count was accepted")
+  }
+
   expect @map.eligible(key) == @model.eligible(key)
   expect @map.find(key) == @model.eligible(key).first()
   value = value_for(@model.rows_made)
@@ -133,7 +150,16 @@ fn Pair.regroup(edit self, tolerance: [F64]) {
 }
 
 fn Pair.regroup_with_kinds(edit self, tolerance: [Kind]) {
-  expect @map.regroup_with_kinds(tolerance) == @model.regroup(tolerance)
+  refused = @model.rows.filter_map(row => {
+    find_uncountable(tolerance, row.key).map(axis => ToleranceError.count_too_large(row.id, axis))
+  })
+
+  placements = @map.regroup_with_kinds(tolerance) catch e {
+    expect refused.first() == e
+    return
+  }
+
+  expect refused.is_empty() and placements == @model.regroup(tolerance)
 }
 
 fn Pair.expect_same_contents(self) {
@@ -266,4 +292,36 @@ test "it agrees with the model over a long run, in any mix of kinds" {
     expect_rules(pair.map)
     pair.regroup_with_kinds(List.filled_by(components, _ => draw_kind(scale, edit rng)))
   }
+}
+
+// Turns any kind into one that's accepted, and leaves those alone.
+fn acceptable(kind: Kind) -> Kind {
+  match kind {
+    :plain(limit) => :plain(setting(limit))
+    :relative(fraction, floor) => {
+      :relative(min(setting(fraction), 1.0 / setting(fraction)), setting(floor))
+    }
+    :circular(period, limit) => :circular(max(setting(period), 5e-324), setting(limit))
+    :stepped(step, steps) => :stepped(max(setting(step), 5e-324), max(steps, ~steps))
+  }
+}
+
+fn setting(x: F64) -> F64 {
+  if x.is_finite() { x.abs() } else { F64.max_value() }
+}
+
+test "it agrees with the model on any kinds and any floats" (
+  first: [Kind; 2],
+  second: [Kind; 2],
+  keys: List<[F64; 2]>,
+) {
+  var pair = Pair.new_with_kinds(first.map(acceptable))
+  for key in keys { pair.insert(key) }
+  pair.expect_same_contents()
+  expect_rules(pair.map)
+
+  pair.withdraw(0)
+  pair.regroup_with_kinds(second.map(acceptable))
+  pair.expect_same_contents()
+  expect_rules(pair.map)
 }
