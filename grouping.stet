@@ -5,8 +5,8 @@ part proofs/grouping
 import ./ids { EntryId, ReadingId }
 import ./kdtree { Point, Tree, max_height }
 import ./tolerance {
-  Tolerance, are_smaller, every_component_counts, is_key, is_largest_first, is_within,
-  largest_share_decides, positions_of, shares_of,
+  Tolerance, are_all_close, roles_are_ignored, within_itself, are_smaller, every_component_counts,
+  is_key, is_largest_first, is_within, largest_share_decides, positions_of, shares_of,
 }
 
 // A fixed representative, and the readings that have joined it.
@@ -80,6 +80,7 @@ pub fn Grouping.eligible(self, key: [F64]) -> List<EntryId> {
 
   var ids = List<EntryId>()
   if @tolerance.is_plain() {
+    prove identical(key, positions_of(@tolerance.kinds, key))
     @tree.search(key, @tolerance, edit ids)
   } else {
     @tree.search(@tolerance.position(key), @tolerance, edit ids)
@@ -159,6 +160,13 @@ pub fn Grouping.place(edit self, reading: ReadingId, key: [F64]) -> Placement {
     @entries[nearest].members.add(reading)
     outcome: Outcome = if eligible.size == 1 { :joined } else { :ambiguous(eligible) }
     return Placement { reading, entry: nearest, outcome }
+  }
+
+  proof within_itself(@tolerance.kinds, key)
+  prove every _, other in @entries {
+    not is_within(@tolerance.kinds, other.representative, key)
+  } by {
+    roles_are_ignored(@tolerance.kinds, key, other.representative)
   }
 
   entry = @next_id

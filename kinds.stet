@@ -1,5 +1,7 @@
 // The kinds of tolerance that a component can have, and how each compares two numbers.
 
+part proofs/kinds
+
 // Each kind gives two numbers a gap and an allowance. They're within tolerance if the gap is at
 // most the allowance.
 pub type Kind =
@@ -75,26 +77,36 @@ internal fn Kind.covers(self, x: F64, y: F64) -> Bool {
 
 // Returns the share of their allowance that two numbers' gap takes up. These aren't positions.
 internal fn Kind.share(self, a: F64, b: F64) -> F64 {
-  claim identical(result, share_of(self, position_of(self, a), position_of(self, b)))
+  claim identical(result, share_of(self, a, b))
 
   (x, y) = (@position(a), @position(b))
   portion(@gap(x, y), @allowance(x, y))
 }
 
 // These two are `covers` and `share` for a plain component.
-pub fn plain_covers(limit: F64, x: F64, y: F64) -> Bool { x - y <= limit and y - x <= limit }
+pub fn plain_covers(limit: F64, x: F64, y: F64) -> Bool {
+  claim result == are_close(:plain(limit), x, y)
 
-pub fn plain_share(limit: F64, x: F64, y: F64) -> F64 { portion(difference(x, y), limit) }
+  x - y <= limit and y - x <= limit
+}
+
+pub fn plain_share(limit: F64, x: F64, y: F64) -> F64 {
+  claim identical(result, share_of(:plain(limit), x, y))
+
+  portion(difference(x, y), limit)
+}
 
 fn portion(gap: F64, allowance: F64) -> F64 {
   if allowance == 0.0 { 0.0 } else { gap / allowance }
 }
 
+// This is `(x - y).abs()`, in a form that the prover can see is the same both ways round.
 fn difference(x: F64, y: F64) -> F64 {
   (if x > y { x - y } else { y - x }).abs()
 }
 
 fn Kind.gap(self, x: F64, y: F64) -> F64 {
+  // The period is never less than this, but the prover can't see that without the `abs` below.
   direct = difference(x, y)
   if self is :circular(period, _) { min(direct, (period - direct).abs()) } else { direct }
 }
@@ -148,6 +160,8 @@ pub spec fn Span.holds(self, x: F64) -> Bool { not (x < @least or x > @most) }
 pub spec fn is_setting(x: F64) -> Bool { x.is_finite() and x >= 0.0 }
 
 pub spec fn is_kind(kind: Kind) -> Bool {
+  opaque
+
   match kind {
     :plain(limit) => is_setting(limit)
     :relative(fraction, floor) => is_setting(fraction) and fraction <= 1.0 and is_setting(floor)
@@ -161,7 +175,15 @@ pub spec fn is_countable(kind: Kind, x: F64) -> Bool {
   if kind is :stepped(step, _) { (x / step).round().abs() <= 4_503_599_627_370_496.0 }
 }
 
+// Whether a key may have this number in a component of this kind.
+spec fn is_component(kind: Kind, x: F64) -> Bool { x.is_finite() and is_countable(kind, x) }
+
 pub spec fn position_of(kind: Kind, x: F64) -> F64 {
+  opaque
+
+  claim if is_kind(kind) and is_component(kind, x) { result.is_finite() }
+  claim if kind is :plain(_) { identical(result, x) }
+
   match kind {
     :plain(_) | :relative(..) => x
     :circular(period, _) => wrap(x, period)
@@ -169,11 +191,9 @@ pub spec fn position_of(kind: Kind, x: F64) -> F64 {
   }
 }
 
-// The rest are about positions.
+// These three are about positions.
 spec fn gap_of(kind: Kind, x: F64, y: F64) -> F64 {
-  // This equals `(x - y).abs()`, but the prover can't see that that's the same both ways round. Nor
-  // can it see that the period is never less than this, so the `abs` changes nothing.
-  direct = max(x - y, y - x)
+  direct = (if x > y { x - y } else { y - x }).abs()
   if kind is :circular(period, _) { min(direct, (period - direct).abs()) } else { direct }
 }
 
@@ -186,10 +206,22 @@ spec fn allowance_of(kind: Kind, x: F64, y: F64) -> F64 {
 }
 
 pub spec fn are_close(kind: Kind, x: F64, y: F64) -> Bool {
+  opaque
+
   gap_of(kind, x, y) <= allowance_of(kind, x, y)
 }
 
-// The gap divided by the allowance, or 0 where the allowance is 0.
-pub spec fn share_of(kind: Kind, x: F64, y: F64) -> F64 {
+// Two numbers' gap divided by their allowance, or 0 where the allowance is 0.
+pub spec fn share_of(kind: Kind, a: F64, b: F64) -> F64 {
+  opaque
+
+  claim if is_kind(kind)
+      and is_component(kind, a)
+      and is_component(kind, b)
+      and are_close(kind, position_of(kind, a), position_of(kind, b)) {
+    result >= 0.0
+  }
+
+  (x, y) = (position_of(kind, a), position_of(kind, b))
   if allowance_of(kind, x, y) == 0.0 { 0.0 } else { gap_of(kind, x, y) / allowance_of(kind, x, y) }
 }

@@ -4,8 +4,8 @@ part proofs/tolerance
 
 import ./ids { ReadingId }
 import ./kinds {
-  Kind, are_close, is_countable, is_kind, is_setting, plain_covers, plain_share, position_of,
-  share_of,
+  Kind, are_close, close_to_itself, same_at_equal_positions, same_both_ways, is_countable, is_kind,
+  is_setting, plain_covers, plain_share, position_of, share_of,
 }
 
 // Why a key was refused. Components are counted from 0.
@@ -174,11 +174,8 @@ pub fn Tolerance.distance(self, a: [F64], b: [F64]) -> List<F64> {
     is_permutation(result, shares_of(@kinds, a, b)) and is_largest_first(result)
   }
 
-  var shares = if @limits is some(limits) {
-    List.filled_by(limits.size, axis => plain_share(limits[axis], a[axis], b[axis]))
-  } else {
-    List.filled_by(@kinds.size, axis => @kinds[axis].share(a[axis], b[axis]))
-  }
+  var shares = List.filled_by(@kinds.size, axis => @share(axis, a[axis], b[axis]))
+  prove identical(shares, shares_of(@kinds, a, b))
 
   // No share is a NaN, so they can be sorted.
   prove if is_within(@kinds, a, b) {
@@ -199,17 +196,28 @@ pub fn Tolerance.largest_share(self, a: [F64], b: [F64]) -> F64 {
 
   claim if is_within(@kinds, a, b) { is_largest_of(result, shares_of(@kinds, a, b)) }
 
-  if @limits is some(limits) {
-    largest_of(limits.size, axis => plain_share(limits[axis], a[axis], b[axis]))
-  } else {
-    largest_of(@kinds.size, axis => @kinds[axis].share(a[axis], b[axis]))
+  var largest = 0.0
+  for axis in 0..@kinds.size {
+    invariant if is_within(@kinds, a, b) {
+      every i in 0..axis { shares_of(@kinds, a, b)[i] <= largest }
+    }
+
+    invariant if is_within(@kinds, a, b) {
+      (axis == 0 and largest == 0.0) or any i in 0..axis { shares_of(@kinds, a, b)[i] == largest }
+    }
+
+    largest = max(largest, @share(axis, a[axis], b[axis]))
   }
+
+  largest
 }
 
-inline fn largest_of(size: Size, share: pure fn(Int) -> F64) -> F64 {
-  var largest = 0.0
-  for axis in 0..size { largest = max(largest, share(axis)) }
-  largest
+inline fn Tolerance.share(self, axis: Size, x: F64, y: F64) -> F64 {
+  proved require axis < @kinds.size
+
+  claim identical(result, share_of(@kinds[axis], x, y))
+
+  if @limits is some(limits) { plain_share(limits[axis], x, y) } else { @kinds[axis].share(x, y) }
 }
 
 // The package's claims are written in terms of these definitions.
@@ -245,6 +253,10 @@ pub spec fn positions_of(kinds: [Kind], key: [F64]) -> [F64] {
 }
 
 pub spec fn is_within(kinds: [Kind], a: [F64], b: [F64]) -> Bool {
+  opaque
+
+  claim if result { a.size == kinds.size and b.size == kinds.size }
+
   is_key(kinds, a)
     and is_key(kinds, b)
     and are_all_close(kinds, positions_of(kinds, a), positions_of(kinds, b))
@@ -266,9 +278,7 @@ pub spec fn shares_of(kinds: [Kind], a: [F64], b: [F64]) -> [F64] {
     every x in result { x >= 0.0 }
   }
 
-  range_list(0, kinds.size).map(axis => {
-    share_of(kinds[axis], position_of(kinds[axis], a[axis]), position_of(kinds[axis], b[axis]))
-  })
+  range_list(0, kinds.size).map(axis => share_of(kinds[axis], a[axis], b[axis]))
 }
 
 pub spec fn is_largest_first(shares: [F64]) -> Bool {
@@ -303,6 +313,50 @@ pub proof fn every_component_counts(tolerance: Tolerance, key: [F64], a: [F64], 
       tolerance.distance(key, a),
       tolerance.distance(key, b),
     )
+  }
+}
+
+// Whether two keys are within tolerance, and their shares, don't depend on which is the
+// representative.
+pub proof fn roles_are_ignored(kinds: [Kind], a: [F64], b: [F64]) {
+  require is_tolerance(kinds)
+
+  claim is_within(kinds, a, b) == is_within(kinds, b, a)
+  claim if is_within(kinds, a, b) { identical(shares_of(kinds, a, b), shares_of(kinds, b, a)) }
+
+  if is_key(kinds, a) and is_key(kinds, b) {
+    prove every axis, kind in kinds {
+      (x, y) = (position_of(kind, a[axis]), position_of(kind, b[axis]))
+      are_close(kind, x, y) == are_close(kind, y, x)
+        and if are_close(kind, x, y) {
+          identical(share_of(kind, a[axis], b[axis]), share_of(kind, b[axis], a[axis]))
+        }
+    } by {
+      same_both_ways(kind, a[axis], b[axis])
+    }
+  }
+}
+
+// Keys whose numbers have the same counts, or are moved to the same places on their circles, are
+// within tolerance of the same keys, by the same shares.
+pub proof fn only_positions_count(kinds: [Kind], a: [F64], b: [F64], other: [F64]) {
+  require is_tolerance(kinds), is_key(kinds, a), is_key(kinds, b), is_key(kinds, other)
+  require every axis, kind in kinds { position_of(kind, a[axis]) == position_of(kind, b[axis]) }
+
+  claim is_within(kinds, a, other) == is_within(kinds, b, other)
+  claim if is_within(kinds, a, other) {
+    identical(shares_of(kinds, a, other), shares_of(kinds, b, other))
+  }
+
+  prove every axis, kind in kinds {
+    (x, y, z) =
+      (position_of(kind, a[axis]), position_of(kind, b[axis]), position_of(kind, other[axis]))
+    are_close(kind, x, z) == are_close(kind, y, z)
+      and if are_close(kind, x, z) {
+        identical(share_of(kind, a[axis], other[axis]), share_of(kind, b[axis], other[axis]))
+      }
+  } by {
+    same_at_equal_positions(kind, a[axis], b[axis], other[axis])
   }
 }
 

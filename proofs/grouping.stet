@@ -62,17 +62,28 @@ proof fn found_once(grouping: Grouping, key: [F64], id: EntryId) {
   spec points = grouping.tree.points()
   spec kinds = grouping.tolerance.kinds
 
-  claim points.filter(point => is_within(kinds, key, point.key)).map(point => point.id).count_of(id)
+  require is_key(kinds, key)
+
+  spec position = positions_of(kinds, key)
+
+  claim points
+      .filter(point => are_all_close(kinds, position, point.key))
+      .map(point => point.id)
+      .count_of(id)
     == Int(grouping.is_eligible(id, key))
 
   prove every point in points {
-    grouping.entries.get(point.id) is some(entry) and identical(entry.representative, point.key)
+    grouping.entries.get(point.id) is some(entry)
+      and identical(positions_of(kinds, entry.representative), point.key)
   }
 
-  prove points.filter(point => is_within(kinds, key, point.key)).map(point => point.id).count_of(id)
-    == points.count(point => point.id == id and is_within(kinds, key, point.key))
+  prove points
+      .filter(point => are_all_close(kinds, position, point.key))
+      .map(point => point.id)
+      .count_of(id)
+    == points.count(point => point.id == id and are_all_close(kinds, position, point.key))
   if grouping.is_eligible(id, key) {
-    own = Point { id, key: grouping.entries[id].representative }
+    own = Point { id, key: positions_of(kinds, grouping.entries[id].representative) }
     prove points.count_of(own) == 1
   }
 }

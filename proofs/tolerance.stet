@@ -2,6 +2,18 @@
 
 part of tolerance
 
+pub proof fn within_itself(kinds: [Kind], key: [F64]) {
+  require is_tolerance(kinds), is_key(kinds, key)
+
+  claim is_within(kinds, key, key)
+
+  prove every axis, kind in kinds {
+    are_close(kind, position_of(kind, key[axis]), position_of(kind, key[axis]))
+  } by {
+    close_to_itself(kind, position_of(kind, key[axis]))
+  }
+}
+
 pub proof fn largest_share_decides(tolerance: Tolerance, key: [F64], a: [F64], b: [F64]) {
   require is_within(tolerance.kinds, key, a), is_within(tolerance.kinds, key, b)
 
