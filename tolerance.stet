@@ -130,7 +130,7 @@ pub fn Tolerance.check_key(self, key: [F64]) fails KeyError {
 
 // Returns a key's first component whose count is too large.
 pub fn Tolerance.find_uncountable(self, key: [F64]) -> Int? {
-  require key.size == @kinds.size
+  proved require key.size == @kinds.size
 
   claim (result is none) == every axis, kind in @kinds { is_countable(kind, key[axis]) }
   claim if result is some(axis) { is_first_uncountable(@kinds, key, axis) }
