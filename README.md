@@ -32,57 +32,117 @@ demo/main.stet is a longer example, which you can try with `stet run demo/main.s
 
 | Call | What it does |
 |-|-|
-| `TolerantMap<V>.new(tolerance)` | Makes an empty map. A tolerance has one or more components, each finite and not negative. |
+| `TolerantMap<V>.new(limits)` | Makes an empty map, with a plain limit for each of one or more components. |
+| `TolerantMap<V>.new_with_kinds(kinds)` | The same, with a `Kind` for each component, in any mix. |
 | `insert(key, value)` | Adds a reading. Returns its id, its entry's id and an outcome: `:created`, `:joined`, or `:ambiguous(ids)` with every eligible entry, nearest first. |
 | `find(key)` | Returns the entry that the key would join, if any. |
 | `eligible(key)` | Returns every entry whose representative is within tolerance, nearest first. |
 | `withdraw(id)` | Takes a reading out and returns it. The representative stays until the entry's last reading goes. |
-| `regroup(tolerance)` | Places all the readings again, oldest first, and returns where each went, as `insert` does. Readings keep their ids, and entries get new ones. |
+| `regroup(limits)`, `regroup_with_kinds(kinds)` | Places all the readings again, oldest first, and returns where each went, as `insert` does. Readings keep their ids, and entries get new ones. Any component's kind may change, and a list of numbers makes them all plain. |
 | `reading(id)`, `readings_of(entry)` | Return one reading, or an entry's readings oldest first, each with its original `key`, its `value` and its `entry`. |
 | `entry(id)` | Returns an entry, with its `representative`, its `size()` and the ids of its `readings()`. |
 | `entry_ids()`, `reading_ids()` | Return the ids, oldest first. |
-| `entry_count()`, `reading_count()`, `tolerance()` | Describe the map. |
+| `entry_count()`, `reading_count()` | Count them. |
+| `tolerance()` | Returns each component's `Kind`, as `new_with_kinds` and `regroup_with_kinds` take them. |
 
-A key that isn't finite, or has the wrong number of components, fails with a `KeyError`, and a bad tolerance fails with a `ToleranceError`.
+A key that has the wrong number of components, isn't finite, or has too large a count (see below) fails with a `KeyError`. A bad tolerance fails with a `ToleranceError`, which names the first bad component.
 
 **An id means something only in its own map.** Ids are plain counts and aren't tagged, so withdrawing another map's id removes whichever reading has that number.
 
+## Kinds of tolerance
+Each kind gives two numbers a *gap* and an *allowance*.
+
+| Kind | Gap | Allowance |
+|-|-|-|
+| `:plain(limit)` | Their difference. | The limit. |
+| `:relative(fraction, floor)` | Their difference. | The fraction times the smaller absolute value, or the floor if that's larger. |
+| `:circular(period, limit)` | The shorter way round. Each number is first moved by whole periods, exactly, to be at least minus half the period and less than half of it. | The limit. |
+| `:stepped(step, steps)` | The difference between their counts. A count is the number divided by the step, rounded to a whole number, with halves away from zero. | The whole number `steps`. |
+
+```stet
+import lab/tolerantmap { Kind, TolerantMap }
+
+// Prints the entries that some keys of one component make.
+fn show(kind: Kind, keys: [F64]) {
+  var map = TolerantMap<Int>.new_with_kinds([kind])
+  for at, key in keys { _ = map.insert([key], at) }
+  groups = map.entry_ids().map(id => map.readings_of(id).map(reading => reading.key[0]))
+  Console.print("{kind.name}: {groups}")
+}
+
+fn main() {
+  show(:plain(limit: 0.5), [20.0, 20.5, 21.0])
+  show(:relative(fraction: 0.01, floor: 0.0), [100.0, 101.0, 1_000_000.0, 1_009_000.0])
+  show(:circular(period: 360.0, limit: 2.0), [180.0, -180.0, 359.0, 1.0, 721.0])
+  show(:stepped(step: 0.1, steps: 1), [1.0, 1.1, 1.14, 1.16])
+
+  // Kinds can be mixed. A key here is a resistance and an hour of the day.
+  var map = TolerantMap<Text>.new([1.0, 1.0])
+  _ = map.insert([4700.0, 23.5], "late")
+  _ = map.insert([4730.0, 0.25], "early")
+  _ = map.regroup_with_kinds([:relative(0.01, 0.0), :circular(24.0, 1.0)])
+  Console.print("{map.entry_count()} entry under {map.tolerance()}")
+}
+```
+```text
+plain: [[20, 20.5], [21]]
+relative: [[100, 101], [1000000, 1009000]]
+circular: [[180, -180], [359, 1, 721]]
+stepped: [[1, 1.1, 1.14], [1.16]]
+1 entry under [relative(0.01, 0), circular(24, 1)]
+```
+Readings and representatives come back exactly as you gave them, never moved or rounded.
+
+- Every setting must be finite and not negative. A period and a step must be above 0, and a fraction at most 1.
+- **A floor of 0 lets only zero match zero.** Give a floor if readings may be near 0.
+- **A decimal halfway between steps may round either way,** since the division is in F64. With a step of 0.1, 0.15 counts as 1 and 0.25 as 3.
+- A key is refused, in lookups too, if a count is above 2^52 in absolute value. A regrouping that would give one of the map's readings such a count is refused, and names the oldest of them and its component.
+
 ## Close and nearest
-- Two keys are **within tolerance** if no component differs by more than its tolerance. A tolerance of 0 asks for equal numbers.
-- Each component has a **share**, which is its gap divided by its tolerance, or 0 where the tolerance is 0. So components may have different units.
+- Two keys are **within tolerance** if no component's gap is more than its allowance. A plain limit of 0 asks for equal numbers.
+- Each component has a **share**, which is its gap divided by its allowance, or 0 where the allowance is 0. So components may have different units, and different kinds.
 - To tell which of two representatives is **nearer**, compare their largest shares, then their second largest, and so on, whichever components those came from. The first difference decides, and the smaller is nearer. With a tolerance of [2, 2], the key [2, 2] is nearer to [4, 2] (shares 1 and 0) than to [0, 0] (1 and 1). If all the shares are equal, the older representative wins.
-- Gaps and shares are worked out in F64, as `is_near` is. So 1.1 is not within 0.1 of 1.0, since those floats differ by 0.10000000000000009. Leave a little room if a gap may equal the tolerance.
+- Gaps and shares are worked out in F64, as `is_near` is. So 1.1 is not within a plain 0.1 of 1.0, since those floats differ by 0.10000000000000009. Leave a little room if a gap may equal the allowance.
 - Nor is a tie in decimals always a tie in F64. A key of 0.3 is nearer to 0.1 than to 0.5, whichever is older.
-- Keys in whole units cure both the missed neighbors and the ties, since F64 subtracts whole numbers exactly, up to 2^53. For tenths, give each component as `(x * 10.0).round()`, and the tolerance in tenths too. Then 1.0 and 1.1 become 10 and 11, which are within a tolerance of 1. And 0.3 becomes 3, which is equally near to 1 and 5, so it joins the older.
+- A stepped component cures both the missed neighbors and the ties, since counts are subtracted exactly. With a step of 0.1, 1.0 and 1.1 count as 10 and 11, which are 1 step apart. And 0.3 counts as 3, which is equally near to 1 and 5, so it joins the older.
 
 ## What's proved
+All of this holds for any mix of kinds, and what's said of `regroup` goes for `regroup_with_kinds` too.
 - Every reading lies within tolerance of its representative, and no two representatives lie within tolerance of each other. That holds after any inserts, withdrawals and regroupings.
 - Each reading in the map belongs to exactly one entry, and no entry is empty.
 - An inserted reading joins the nearest representative within tolerance, or the older of two as near, and becomes a new one only if there's none. The outcome is `:ambiguous` exactly when several were eligible, and lists them all. `find` and `eligible` rank entries in the same way.
 - `regroup` places the readings oldest first, each by that same rule, among the entries that the readings before it began. The list that it returns has every reading once, with the entry that it's now in and every ambiguity.
 - Every component counts toward nearest, and age decides only between representatives whose shares, taken largest first, are all equal. Neither `insert` nor `regroup` puts a reading with a representative when another eligible one is as near in every component and nearer in one, by their shares.
 - Listing the components in another order, in the tolerance and both keys alike, changes neither whether two keys are within tolerance nor their shares, taken largest first.
+- Whether two keys are within tolerance, and their shares, don't depend on which is the representative.
+- Keys whose stepped numbers have the same counts, and whose circular numbers are moved to the same places, are within tolerance of the same keys, by the same shares, if they're otherwise equal. That whole periods move a number to the same place is only tested.
 - `insert` keeps the key and value as given, and `withdraw` hands them back. Neither moves a representative or changes another reading. `regroup` keeps every reading's id, key and value.
 - No id is used twice. A later reading or entry has a larger id, and the id of a withdrawn reading or a dissolved entry never finds anything again, whatever calls follow.
 - `entry_ids` and `reading_ids` list each id once, oldest first, and the counts agree with them. `readings_of` and an entry's `readings()` list exactly that entry's readings, oldest first, and its `size()` counts them.
-- A key is refused exactly when it isn't finite or has the wrong size, and a refused key or tolerance changes nothing. Nor does withdrawing a reading that isn't there.
+- A key is refused exactly when it has the wrong size, isn't finite or has a count above 2^52 in absolute value. A tolerance is refused exactly when it's empty or has a bad setting, or in a regrouping has the wrong size or would refuse one of the map's readings. A refused key or tolerance changes nothing. Nor does withdrawing a reading that isn't there.
 - Every call in the table ends, and none panics, unless it runs out of memory or uses up its 2^63 ids, which it never skips. No recursion goes through more than 1,024 levels of the tree, whatever the keys.
 
 ### Where the proofs stop
 - They're checked for maps whose values are Ints or Texts. The laws about several calls in proved.stet, which include that calls end and don't panic, are checked for Texts.
 - "Within tolerance" and "nearest" mean the F64 arithmetic above, and not exact arithmetic.
+- The claims use the package's own code to move a circular number, and all that's proved of that is that it gives a finite number.
 - `stet add` reports three calls of `panic`. One is for running out of ids, and the other two are proved never to be reached.
 - Your program has to leave enough stack for those 1,024 levels. That they fit in Wasm's small stack is only tested, by slow/deep_keys.sh, which the gate doesn't run.
 
 ### What's only tested
 - Other types of value: records that own memory, and a type that can't be copied. The tests compare the map with a slow model (tests/model.tests).
 - That a whole map gives the same groups and rankings when its components are listed in another order (tests/nearest.tests). The proof is about one pair of keys.
-- Which error a refusal gives, and its message.
+- That a circular number is moved exactly, and into the right range (kinds.tests), and that a whole map gives the same groups and rankings when numbers are whole periods apart or have the same counts (tests/nearest.tests).
+- Which error a refusal gives, which component and reading it names, and its message.
 - That the tree stays shallow for ordinary keys, and that a lookup reads little of it where groups of keys lie more than a tolerance apart. No speed is proved.
-- That a new project can add the package, and release and run the example above (test/importer.sh).
+- That a new project can add the package, release the first example above, and run both (test/importer.sh).
 
 ## Speed
 Representatives are kept in a k-d tree that rebalances itself. In test/benchmark.stet, with up to a million readings of 1 to 16 components, an insert takes about 0.1 to 10 µs on average and a lookup up to about 1.5 µs. Now and then one insert or withdrawal rebuilds the whole tree, which takes about 0.3 s for a million entries.
+
+In test/benchmark_kinds.stet, a million relative, circular or stepped readings go in within about 1 to 2.5 s, also when they crowd the place where a circle closes or span twenty powers of ten. Two things cost more:
+- Many circular components, each with some readings at that place and some elsewhere. An insert takes about 5 µs with 8 of them, and 25 µs with 16.
+- Circular numbers that are hundreds of powers of ten above their period. An insert takes about 3 µs for 1e300 with a period of 360, and 40 µs with a period of 1e-300.
 
 When two eligible representatives tie in their largest share, the shares of all the eligible ones are sorted. With two or three components that costs little. Otherwise it adds about 0.2 µs for each eligible entry with 16 components, and 3 µs with 256.
 
