@@ -97,13 +97,14 @@ pub fn Tree.search(
       (x, kind) = (key[cut.axis], tolerance.kinds[cut.axis])
       (is_low_far, is_high_far) = (kind.is_far(x, spans.low), kind.is_far(x, spans.high))
 
-      // Rounding never reverses an order, so the points in a far span are far too.
+      // Each side's points lie in its span.
       prove every point in low.points() { cut.has_below(point.key) and spans.hold(cut, point.key) }
 
       prove every point in high.points() {
         not cut.has_below(point.key) and spans.hold(cut, point.key)
       }
 
+      // Rounding never reverses an order, so the points in a far span are far too.
       prove if is_low_far {
         every point in low.points() { not are_all_close(tolerance.kinds, key, point.key) }
       }

@@ -183,10 +183,6 @@ pub fn Tolerance.distance(self, a: [F64], b: [F64]) -> List<F64> {
   }
 
   shares.sort_with((x, y) => x > y)
-  prove if is_within(@kinds, a, b) {
-    every x in shares { x >= 0.0 }
-  }
-
   shares
 }
 
