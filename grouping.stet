@@ -201,6 +201,14 @@ pub fn Grouping.remove(edit self, reading: ReadingId, from_entry: EntryId) {
   }
 }
 
+// Moves a reading between entries, and removes the first if that was its last.
+pub fn Grouping.move(edit self, reading: ReadingId, from_entry: EntryId, to_entry: EntryId) {
+  proved require @holds(from_entry, reading) and @entries.has(to_entry) and from_entry != to_entry
+
+  @entries[to_entry].members.add(reading)
+  @remove(reading, from_entry)
+}
+
 // At a billion ids a second, they'd last for 292 years.
 pub fn next_number(id: Int) -> Int { id.checked_add(1) else panic("the map has used up its ids") }
 

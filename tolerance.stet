@@ -152,6 +152,15 @@ pub fn Tolerance.position(self, key: [F64]) -> List<F64> {
   List.filled_by(key.size, axis => @kinds[axis].position(key[axis]))
 }
 
+// Whether two keys lie within tolerance of each other.
+pub fn Tolerance.covers_keys(self, a: [F64], b: [F64]) -> Bool {
+  proved require is_key(@kinds, a) and is_key(@kinds, b)
+
+  claim result == is_within(@kinds, a, b)
+
+  @covers(@position(a), @position(b))
+}
+
 // Whether the keys at two positions lie within tolerance of each other.
 pub fn Tolerance.covers(self, a: [F64], b: [F64]) -> Bool {
   require a.size == @kinds.size, b.size == @kinds.size

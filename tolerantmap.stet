@@ -29,6 +29,25 @@ pub type Sizes = tolerance.Sizes
 // A key and a value as they were inserted, and the entry that they belong to.
 pub data Reading<V: Owned> { key: List<F64>, value: V, entry: EntryId }
 
+// Why a move was refused.
+pub type MoveError =
+  | no_such_reading(ReadingId)
+  | no_such_entry(EntryId)
+  // The reading's key isn't within tolerance of the entry's representative.
+  | out_of_tolerance(reading: ReadingId, entry: EntryId)
+
+MoveError is Shown {
+  fn text(self) -> Text {
+    match self {
+      :no_such_reading(id) => "reading {id} isn't in the map"
+      :no_such_entry(id) => "entry {id} isn't in the map"
+      :out_of_tolerance(reading, entry) => {
+        "reading {reading} isn't within tolerance of entry {entry}'s representative"
+      }
+    }
+  }
+}
+
 pub type TolerantMap<V: Owned> {
   grouping: Grouping,
   readings: Map<ReadingId, Reading<V>>,
@@ -183,6 +202,24 @@ pub fn TolerantMap.withdraw(edit self, id: ReadingId) -> Reading<V>? {
   }
 
   reading
+}
+
+// Moves a reading to any entry whose representative is within tolerance of it, and returns the
+// entry that it came from. That entry goes if this was its last reading.
+pub fn TolerantMap.move(edit self, id: ReadingId, to_entry: EntryId) -> EntryId fails MoveError {
+  edit reading = @readings.get(id) else fail :no_such_reading(id)
+  entry = @grouping.entries.get(to_entry) else fail :no_such_entry(to_entry)
+  if not @grouping.tolerance.covers_keys(reading.key, entry.representative) {
+    fail :out_of_tolerance(id, to_entry)
+  }
+
+  from_entry = reading.entry
+  if from_entry != to_entry {
+    @grouping.move(id, from_entry, to_entry)
+    reading.entry = to_entry
+  }
+
+  from_entry
 }
 
 // Regroups the readings with every component plain, as `regroup_with_kinds` does.

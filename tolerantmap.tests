@@ -199,6 +199,13 @@ test "a value that can't be copied is kept through regrouping, and handed back" 
   expect map.withdraw(2)?.value.label == "jar 2" and map.reading(1)?.value.label == "jar 1"
 }
 
+test "a value that can't be copied is kept through a move" {
+  var map = TolerantMap<Specimen>.new([2.0])
+  for key in [0.0, 3.0, 1.0] { _ = map.insert([key], Specimen { label: "jar {key}" }) }
+  expect map.move(2, 1) == 0
+  expect map.readings_of(1).map(reading => copy reading.value.label) == ["jar 3", "jar 1"]
+}
+
 test "0.0 and -0.0 share an entry, and each keeps its sign" {
   var map = map_of(0.0, [-0.0, 0.0])
   _ = map.regroup([0.0])
