@@ -1,7 +1,9 @@
 // Compares the map with a slow model that's written from the spec, and calls none of its code.
 
 import random
-import tolerantmap { EntryId, Kind, Outcome, Placement, ReadingId, ToleranceError, TolerantMap }
+import tolerantmap {
+  EntryId, Kind, MoveError, Outcome, Placement, ReadingId, ToleranceError, TolerantMap,
+}
 
 data Anchor { id: EntryId, key: List<F64> }
 data Row { id: ReadingId, key: List<F64>, value: Value, entry: EntryId }
@@ -92,6 +94,20 @@ fn Model.place(edit self, id: ReadingId, key: [F64], value: Value) -> Placement 
   Placement { reading: id, entry, outcome }
 }
 
+fn Model.move(edit self, id: ReadingId, to_entry: EntryId) -> EntryId fails MoveError {
+  edit row = @rows.first_where(other => other.id == id) else fail :no_such_reading(id)
+  anchor = @anchors.first_where(other => other.id == to_entry) else fail :no_such_entry(to_entry)
+  if not is_within(@tolerance, anchor.key, row.key) { fail :out_of_tolerance(id, to_entry) }
+
+  from_entry = replace(edit row.entry, to_entry)
+  @remove_if_empty(from_entry)
+  from_entry
+}
+
+fn Model.remove_if_empty(edit self, entry: EntryId) {
+  if not @rows.any(row => row.entry == entry) { @anchors.retain(anchor => anchor.id != entry) }
+}
+
 fn Model.regroup(edit self, tolerance: [Kind]) -> List<Placement> {
   rows = replace(edit @rows, [])
   @anchors.clear()
@@ -140,8 +156,33 @@ fn Pair.withdraw(edit self, id: ReadingId) {
   expect withdrawn.map(r => Row { id, key: r.key, value: r.value, entry: r.entry }) == row
   entry = row?.entry else return
   @model.rows.retain(other => other.id != id)
-  if not @model.rows.any(other => other.entry == entry) {
-    @model.anchors.retain(anchor => anchor.id != entry)
+  @model.remove_if_empty(entry)
+}
+
+fn Pair.move(edit self, id: ReadingId, to_entry: EntryId) {
+  from_entry = @model.move(id, to_entry) catch expected {
+    _ = @map.move(id, to_entry) catch e {
+      expect e == expected
+      return
+    }
+
+    panic("a move was accepted, and not refused because {expected}")
+  }
+
+  expect @map.move(id, to_entry) == from_entry
+}
+
+// Tries to move a reading to any entry, which is mostly refused, and then to an eligible one.
+fn Pair.move_at_random(edit self, edit rng: random.Rng) {
+  id = ReadingId(rng.below(@model.rows_made + 1))
+  @move(id, EntryId(rng.below(@model.anchors_made + 1)))
+  row = @model.rows.first_where(other => other.id == id) else return
+  @move(id, rng.choice(@model.eligible(row.key)) else panic("a reading's own entry is eligible"))
+}
+
+fn Pair.try_every_move(edit self) {
+  for id in @map.reading_ids() {
+    for entry in @map.entry_ids() { @move(id, entry) }
   }
 }
 
@@ -193,7 +234,12 @@ fn expect_rules(map: TolerantMap<Value>) {
 
 // Quarters are exact and few, so gaps often tie, or equal the tolerance.
 type Quarters = Int where -6 <= it <= 6
-type Step = insert(Quarters, Quarters) | withdraw(Quarters) | regroup(Quarters, Quarters)
+
+type Step =
+  | insert(Quarters, Quarters)
+  | withdraw(Quarters)
+  | move(Quarters, Quarters)
+  | regroup(Quarters, Quarters)
 
 test "it agrees with the model on a small lattice" (steps: List<Step>) {
   var pair = Pair.new([0.5, 1.0])
@@ -201,6 +247,10 @@ test "it agrees with the model on a small lattice" (steps: List<Step>) {
     match step {
       :insert(x, y) => pair.insert([F64(x) / 4.0, F64(y) / 4.0])
       :withdraw(age) => pair.withdraw(ReadingId(pair.model.rows_made - age.abs()))
+      :move(age, entry_age) => pair.move(
+        ReadingId(pair.model.rows_made - age.abs()),
+        EntryId(pair.model.anchors_made - entry_age.abs()),
+      )
       :regroup(x, y) => pair.regroup([F64(x.abs()) / 4.0, F64(y.abs()) / 4.0])
     }
 
@@ -221,6 +271,10 @@ test "it agrees with the model on any floats" (limits: [F64; 2], keys: List<[F64
   expect_rules(pair.map)
 
   pair.withdraw(0)
+  pair.try_every_move()
+  pair.expect_same_contents()
+  expect_rules(pair.map)
+
   pair.regroup(limits.reversed().map(limit => limit.abs()))
   pair.expect_same_contents()
   expect_rules(pair.map)
@@ -231,7 +285,7 @@ test "it agrees with the model on any floats" (limits: [F64; 2], keys: List<[F64
 test "it agrees with the model over a long run" {
   components = each(1, 2, 5)
   scale = each(5e-323, 1.0, 1e307)
-  var rng = random.new(components)
+  var rng = random.new(components), mover = random.new(0)
   var pair = Pair.new(List.filled(components, 0.3 * scale))
   reach = [170, 20, 5][components / 2]
   for round in 0..4 {
@@ -239,6 +293,7 @@ test "it agrees with the model over a long run" {
       tenths = List.filled_by(components, _ => rng.below(2 * reach + 1) - reach)
       pair.insert(tenths.map(n => F64(n) * 0.1 * scale))
       if rng.below(2) == 0 { pair.withdraw(ReadingId(rng.below(pair.model.rows_made))) }
+      pair.move_at_random(edit mover)
     }
 
     pair.expect_same_contents()
@@ -278,7 +333,7 @@ fn draw_kind(scale: F64, edit rng: random.Rng) -> Kind {
 test "it agrees with the model over a long run, in any mix of kinds" {
   components = each(1, 2, 5)
   scale = each(5e-323, 1.0, 1e307)
-  var rng = random.new(each(0..4) + 10 * components)
+  var rng = random.new(each(0..4) + 10 * components), mover = random.new(0)
   var pair = Pair.new_with_kinds(List.filled_by(components, _ => draw_kind(scale, edit rng)))
   reach = [170, 20, 5][components / 2]
   for _ in 0..4 {
@@ -286,6 +341,7 @@ test "it agrees with the model over a long run, in any mix of kinds" {
       tenths = List.filled_by(components, _ => rng.below(2 * reach + 1) - reach)
       pair.insert(tenths.map(n => F64(n) * 0.1 * scale))
       if rng.below(2) == 0 { pair.withdraw(ReadingId(rng.below(pair.model.rows_made))) }
+      pair.move_at_random(edit mover)
     }
 
     pair.expect_same_contents()
@@ -321,6 +377,10 @@ test "it agrees with the model on any kinds and any floats" (
   expect_rules(pair.map)
 
   pair.withdraw(0)
+  pair.try_every_move()
+  pair.expect_same_contents()
+  expect_rules(pair.map)
+
   pair.regroup_with_kinds(second.map(acceptable))
   pair.expect_same_contents()
   expect_rules(pair.map)
