@@ -205,6 +205,23 @@ pub fn Grouping.remove(edit self, reading: ReadingId, from_entry: EntryId) {
 pub fn Grouping.move(edit self, reading: ReadingId, from_entry: EntryId, to_entry: EntryId) {
   proved require @holds(from_entry, reading) and @entries.has(to_entry) and from_entry != to_entry
 
+  claim every id: EntryId {
+    every member: ReadingId {
+      @holds(id, member)
+        == if member == reading and (id == from_entry or id == to_entry) {
+          id == to_entry
+        } else {
+          (old self).holds(id, member)
+        }
+    }
+  }
+
+  claim every id, _ in @entries {
+    identical(@representative(id), (old self).representative(id))
+  }
+
+  claim identical(@tolerance, old @tolerance) and @next_id == old @next_id
+
   @entries[to_entry].members.add(reading)
   @remove(reading, from_entry)
 }

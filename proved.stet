@@ -8,6 +8,7 @@ import ./tolerantmap { EntryId, Kind, Placement, ReadingId, TolerantMap }
 pub type Change =
   | insert(List<F64>, Text)
   | withdraw(ReadingId)
+  | move(ReadingId, EntryId)
   | regroup(List<F64>)
   | regroup_with_kinds(List<Kind>)
 
@@ -18,7 +19,7 @@ pub fn withdraw_then_change(edit map: TolerantMap<Text>, id: ReadingId, changes:
   if map.withdraw(id) is not none { apply(edit map, changes) }
 }
 
-// Nor does the id of an entry that has gone, whether by withdrawals or by regrouping.
+// Nor does the id of an entry that has gone, whether by withdrawals, moves or regrouping.
 pub fn dissolve_then_change(
   edit map: TolerantMap<Text>,
   id: EntryId,
@@ -49,6 +50,17 @@ pub fn insert_change_insert(
   first = map.insert(first_key, "first")
   apply(edit map, changes)
   (first, map.insert(later_key, "later"))
+}
+
+// A wrong move can be undone, unless it took its entry's last reading.
+pub fn move_and_move_back(edit map: TolerantMap<Text>, id: ReadingId, to_entry: EntryId) {
+  claim succeeds
+  claim if (old map).reading(id) is some(was) and map.entry(was.entry) is not none {
+    every other: ReadingId { identical(map.reading(other), (old map).reading(other)) }
+  }
+
+  from_entry = map.move(id, to_entry) catch _ { return }
+  if map.entry(from_entry) is not none { _ = map.move(id, from_entry) }
 }
 
 // Every call ends, and none panics, even in std, unless the ids run out. This kind of claim can't
@@ -96,6 +108,7 @@ fn apply(edit map: TolerantMap<Text>, changes: [Change]) {
     match change {
       :insert(key, value) => _ = map.insert(key, value) catch _ { continue }
       :withdraw(id) => _ = map.withdraw(id)
+      :move(id, entry) => _ = map.move(id, entry) catch _ { continue }
       :regroup(tolerance) => _ = map.regroup(tolerance) catch _ { continue }
       :regroup_with_kinds(kinds) => _ = map.regroup_with_kinds(kinds) catch _ { continue }
     }

@@ -207,6 +207,35 @@ pub fn TolerantMap.withdraw(edit self, id: ReadingId) -> Reading<V>? {
 // Moves a reading to any entry whose representative is within tolerance of it, and returns the
 // entry that it came from. That entry goes if this was its last reading.
 pub fn TolerantMap.move(edit self, id: ReadingId, to_entry: EntryId) -> EntryId fails MoveError {
+  claim if (old self).reading(id) is some(was) {
+    if (old self).entry(to_entry) is none {
+      fails :no_such_entry(to_entry)
+    } else if not (old @grouping).is_eligible(to_entry, was.key) {
+      fails :out_of_tolerance(id, to_entry)
+    } else {
+      succeeds and result == was.entry
+    }
+  } else {
+    fails :no_such_reading(id)
+  }
+
+  claim if fails or result == to_entry { identical(self, old self) }
+
+  // The reading keeps its id, its key and its value, and the others are left alone.
+  claim if succeeds { @reading(id)?.entry == to_entry }
+  claim have_same_contents(@readings, old @readings)
+  claim every other: ReadingId {
+    other == id or identical(@reading(other), (old self).reading(other))
+  }
+
+  // No representative moves.
+  claim every entry, _ in @grouping.entries {
+    identical(@grouping.representative(entry), (old @grouping).representative(entry))
+  }
+
+  claim identical(@tolerance(), (old self).tolerance())
+  claim @next_id == old @next_id and @grouping.next_id == old @grouping.next_id
+
   edit reading = @readings.get(id) else fail :no_such_reading(id)
   entry = @grouping.entries.get(to_entry) else fail :no_such_entry(to_entry)
   if not @grouping.tolerance.covers_keys(reading.key, entry.representative) {
