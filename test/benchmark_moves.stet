@@ -48,6 +48,8 @@ fn run(shape: Shape) {
   move = timed(() => for (id, entry) in moves { _ = moved.move(id, entry) })
   check_count(moved.entry_count(), shape.pairs)
   check_count(moved.readings_of(0).size, shape.between + 1)
+  check_count(moved.regroup_with_kinds(moved.tolerance()).size, shape.pairs + moves.size)
+
   withdraw = timed(() => for (id, _) in moves { _ = withdrawn.withdraw(id) })
   check_count(withdrawn.entry_count(), shape.pairs)
 
