@@ -38,7 +38,8 @@ demo/main.stet is a longer example, which you can try with `stet run demo/main.s
 | `find(key)` | Returns the entry that the key would join, if any. |
 | `eligible(key)` | Returns every entry whose representative is within tolerance, nearest first. |
 | `withdraw(id)` | Takes a reading out and returns it. The representative stays until the entry's last reading goes. |
-| `regroup(limits)`, `regroup_with_kinds(kinds)` | Places all the readings again, oldest first, and returns where each went, as `insert` does. Readings keep their ids, and entries get new ones. Any component's kind may change, and a list of numbers makes them all plain. |
+| `move(reading, entry)` | Moves a reading to any entry whose representative is within tolerance, nearest or not. Returns the entry that it came from. |
+| `regroup(limits)`, `regroup_with_kinds(kinds)` | Places all the readings again, oldest first, and returns where each went, as `insert` does. Readings keep their ids, entries get new ones, and moves are forgotten. Any component's kind may change, and a list of numbers makes them all plain. |
 | `reading(id)`, `readings_of(entry)` | Return one reading, or an entry's readings oldest first, each with its original `key`, its `value` and its `entry`. |
 | `entry(id)` | Returns an entry, with its `representative`, its `size()` and the ids of its `readings()`. |
 | `entry_ids()`, `reading_ids()` | Return the ids, oldest first. |
@@ -106,9 +107,48 @@ Readings and representatives come back exactly as you gave them, never moved or 
 - Nor is a tie in decimals always a tie in F64. A key of 0.3 is nearer to 0.1 than to 0.5, whichever is older.
 - A stepped component cures both the missed neighbors and the ties, since counts are subtracted exactly. With a step of 0.1, 1.0 and 1.1 count as 10 and 11, which are 1 step apart. And 0.3 counts as 3, which is equally near to 1 and 5, so it joins the older.
 
+## Moving a reading
+When several entries were eligible, you may learn later that the reading belongs to another of them.
+
+```stet
+import lab/tolerantmap { TolerantMap }
+
+fn main() {
+  // A key is a part's weight, give or take 2.
+  var map = TolerantMap<Text>.new([2.0])
+  _ = map.insert([100.0], "Monday")
+  _ = map.insert([103.0], "Tuesday")
+  unsure = map.insert([101.0], "Wednesday")
+  far = map.insert([110.0], "Thursday")
+
+  // The logbook says that Wednesday's part was the second of the two that were eligible.
+  if unsure.outcome is :ambiguous(ids) {
+    from = map.move(unsure.reading, ids[1])
+    Console.print("moved from entry {from} to entry {ids[1]}")
+  }
+
+  for id in map.entry_ids() {
+    Console.print("entry {id}: {map.readings_of(id).map(reading => reading.value).join(", ")}")
+  }
+
+  _ = map.move(unsure.reading, far.entry) catch e { Console.print("refused: {e}") }
+}
+```
+```text
+moved from entry 0 to entry 1
+entry 0: Monday
+entry 1: Tuesday, Wednesday
+entry 2: Thursday
+refused: reading 2 isn't within tolerance of entry 2's representative
+```
+- A refused move fails with a `MoveError`, which is the first of these that applies: `:no_such_reading`, `:no_such_entry` and `:out_of_tolerance`.
+- **A reading has to be within tolerance of its new representative.** So the reading that began an entry can't move to another, since no two representatives are that close.
+- An entry goes when its last reading moves out, as after a withdrawal. Moving a reading to its own entry changes nothing.
+- Inserts and lookups still go by the nearest representative, and **regrouping forgets every move.**
+
 ## What's proved
 All of this holds for any mix of kinds, and what's said of `regroup` goes for `regroup_with_kinds` too.
-- Every reading lies within tolerance of its representative, and no two representatives lie within tolerance of each other. That holds after any inserts, withdrawals and regroupings.
+- Every reading lies within tolerance of its representative, and no two representatives lie within tolerance of each other. That holds after any inserts, withdrawals, moves and regroupings.
 - Each reading in the map belongs to exactly one entry, and no entry is empty.
 - An inserted reading joins the nearest representative within tolerance, or the older of two as near, and becomes a new one only if there's none. The outcome is `:ambiguous` exactly when several were eligible, and lists them all. `find` and `eligible` rank entries in the same way.
 - `regroup` places the readings oldest first, each by that same rule, among the entries that the readings before it began. The list that it returns has every reading once, with the entry that it's now in and every ambiguity.
@@ -117,6 +157,8 @@ All of this holds for any mix of kinds, and what's said of `regroup` goes for `r
 - Whether two keys are within tolerance, and their shares, don't depend on which is the representative.
 - Keys whose stepped numbers have the same counts, and whose circular numbers are moved to the same places, are within tolerance of the same keys, by the same shares, if they're otherwise equal. That whole periods move a number to the same place is only tested.
 - `insert` keeps the key and value as given, and `withdraw` hands them back. Neither moves a representative or changes another reading. `regroup` keeps every reading's id, key and value.
+- `move` puts the reading in the chosen entry, with the same id, key and value, and returns the entry that it came from. It changes no other reading and no remaining entry's representative, and uses up no id. A move to the reading's own entry changes nothing, and a reading can always be moved straight back if its old entry is still there.
+- A move is refused exactly when the reading isn't in the map, the entry isn't, or the reading isn't within tolerance of the entry's representative. Its error is the first of those, and it changes nothing.
 - No id is used twice. A later reading or entry has a larger id, and the id of a withdrawn reading or a dissolved entry never finds anything again, whatever calls follow.
 - `entry_ids` and `reading_ids` list each id once, oldest first, and the counts agree with them. `readings_of` and an entry's `readings()` list exactly that entry's readings, oldest first, and its `size()` counts them.
 - A key is refused exactly when it has the wrong size, isn't finite or has a count above 2^52 in absolute value. A tolerance is refused exactly when it's empty or has a bad setting, or in a regrouping has the wrong size or would refuse one of the map's readings. A refused key or tolerance changes nothing. Nor does withdrawing a reading that isn't there.
@@ -133,9 +175,9 @@ All of this holds for any mix of kinds, and what's said of `regroup` goes for `r
 - Other types of value: records that own memory, and a type that can't be copied. The tests compare the map with a slow model (tests/model.tests).
 - That a whole map gives the same groups and rankings when its components are listed in another order (tests/nearest.tests). The proof is about one pair of keys.
 - That a circular number is moved exactly, and into the right range (kinds.tests), and that a whole map gives the same groups and rankings when numbers are whole periods apart or have the same counts (tests/nearest.tests).
-- Which error a refusal gives, which component and reading it names, and its message.
+- Which error a refused key or tolerance gives, which component and reading it names, and every error's message.
 - That the tree stays shallow for ordinary keys, and that a lookup reads little of it where groups of keys lie more than a tolerance apart. No speed is proved.
-- That a new project can add the package, release the first example above, and run both (test/importer.sh).
+- That a new project can add the package, release the first and last examples above, and run all three (test/importer.sh).
 
 ## Speed
 Representatives are kept in a k-d tree that rebalances itself. In test/benchmark.stet, with up to a million readings of 1 to 16 components, an insert takes about 0.1 to 10 µs on average and a lookup up to about 1.5 µs. Now and then one insert or withdrawal rebuilds the whole tree, which takes about 0.3 s for a million entries.
@@ -143,6 +185,8 @@ Representatives are kept in a k-d tree that rebalances itself. In test/benchmark
 In test/benchmark_kinds.stet, a million relative, circular or stepped readings go in within about 1 to 2.5 s, also when they crowd the place where a circle closes or span twenty powers of ten. Two things cost more:
 - Many circular components, each with some readings at that place and some elsewhere. An insert takes about 5 µs with 8 of them, and 25 µs with 16.
 - Circular numbers that are hundreds of powers of ten above their period. An insert takes about 3 µs for 1e300 with a period of 360, and 40 µs with a period of 1e-300.
+
+In test/benchmark_moves.stet, a move takes about 0.3 µs and a withdrawal about 0.2 µs, with a million readings in the two entries. A move doesn't search the tree, but does compare the key with one representative, so it costs more for very wide keys and for the huge circular numbers above.
 
 When two eligible representatives tie in their largest share, the shares of all the eligible ones are sorted. With two or three components that costs little. Otherwise it adds about 0.2 µs for each eligible entry with 16 components, and 3 µs with 256.
 

@@ -1,14 +1,14 @@
 #!/bin/sh
-# Adds the package to a new project, and runs README.md's examples there. It releases the first,
-# because an importer proves some of the package again, for its own value types and without our saved
-# proofs. So its release can fail even though all of our own checks pass.
+# Adds the package to a new project, and runs README.md's examples there. It releases the first and
+# the last, because an importer proves some of the package again, for its own value types and without
+# our saved proofs. So its release can fail even though all of our own checks pass.
 set -e
 package=$(cd "$(dirname "$0")/.." && pwd)
 project=$(mktemp -d)
 trap 'rm -rf "$project"' EXIT
 cd "$project"
 
-# Prints the lines of README.md's first or second block in this language.
+# Prints the lines of README.md's nth block in this language.
 block() {
   awk -v start='```'"$1" -v n="$2" '/^```/ { on = $0 == start && ++seen == n; next } on' \
     "$package/README.md"
@@ -27,3 +27,8 @@ block stet 2 > src/main.stet
 block text 2 > expected.txt
 stet run > printed.txt
 diff expected.txt printed.txt
+
+block stet 3 > src/main.stet
+stet release
+block text 3 > expected.txt
+out/main | diff expected.txt -
