@@ -104,7 +104,7 @@ Readings and representatives come back exactly as you gave them, never moved or 
 - Each component has a **share**, which is its gap divided by its allowance, or 0 where the allowance is 0. So components may have different units, and different kinds.
 - To tell which of two representatives is **nearer**, compare their largest shares, then their second largest, and so on, whichever components those came from. The first difference decides, and the smaller is nearer. With a tolerance of [2, 2], the key [2, 2] is nearer to [4, 2] (shares 1 and 0) than to [0, 0] (1 and 1). If all the shares are equal, the older representative wins.
 - Gaps and shares are worked out in F64, as `is_near` is. So 1.1 is not within a plain 0.1 of 1.0, since those floats differ by 0.10000000000000009. Leave a little room if a gap may equal the allowance.
-- Nor is a tie in decimals always a tie in F64. A key of 0.3 is nearer to 0.1 than to 0.5, whichever is older.
+- Nor is a tie in decimals always a tie in F64. With a limit of 0.25, a key of 0.3 is nearer to 0.1 than to 0.5, whichever is older.
 - A stepped component cures both the missed neighbors and the ties, since counts are subtracted exactly. With a step of 0.1, 1.0 and 1.1 count as 10 and 11, which are 1 step apart. And 0.3 counts as 3, which is equally near to 1 and 5, so it joins the older.
 
 ## Moving a reading
@@ -148,33 +148,49 @@ refused: reading 2 isn't within tolerance of entry 2's representative
 
 ## What's proved
 All of this holds for any mix of kinds, and what's said of `regroup` goes for `regroup_with_kinds` too.
-- Every reading lies within tolerance of its representative, and no two representatives lie within tolerance of each other. That holds after any inserts, withdrawals, moves and regroupings.
+
+After any inserts, withdrawals, moves and regroupings:
+- Every reading lies within tolerance of its representative, and no two representatives lie within tolerance of each other.
 - Each reading in the map belongs to exactly one entry, and no entry is empty.
-- An inserted reading joins the nearest representative within tolerance, or the older of two as near, and becomes a new one only if there's none. The outcome is `:ambiguous` exactly when several were eligible, and lists them all. `find` and `eligible` rank entries in the same way.
-- `regroup` places the readings oldest first, each by that same rule, among the entries that the readings before it began. The list that it returns has every reading once, with the entry that it's now in and every ambiguity.
-- Every component counts toward nearest, and age decides only between representatives whose shares, taken largest first, are all equal. Neither `insert` nor `regroup` puts a reading with a representative when another eligible one is as near in every component and nearer in one, by their shares.
-- Listing the components in another order, in the tolerance and both keys alike, changes neither whether two keys are within tolerance nor their shares, taken largest first.
-- Whether two keys are within tolerance, and their shares, don't depend on which is the representative.
-- Keys whose stepped numbers have the same counts, and whose circular numbers are moved to the same places, are within tolerance of the same keys, by the same shares, if they're otherwise equal. That whole periods move a number to the same place is only tested.
-- `insert` keeps the key and value as given, and `withdraw` hands them back. Neither moves a representative or changes another reading. `regroup` keeps every reading's id, key and value.
-- `move` puts the reading in the chosen entry, with the same id, key and value, and returns the entry that it came from. It changes no other reading and no remaining entry's representative, and uses up no id. A move to the reading's own entry changes nothing, and a reading can always be moved straight back if its old entry is still there.
-- A move is refused exactly when the reading isn't in the map, the entry isn't, or the reading isn't within tolerance of the entry's representative. Its error is the first of those, and it changes nothing.
-- No id is used twice. A later reading or entry has a larger id, and the id of a withdrawn reading or a dissolved entry never finds anything again, whatever calls follow.
+- No id is used twice, and a later reading or entry has a larger id. Once a reading or an entry has gone, its id never finds anything again.
 - `entry_ids` and `reading_ids` list each id once, oldest first, and the counts agree with them. `readings_of` and an entry's `readings()` list exactly that entry's readings, oldest first, and its `size()` counts them.
-- A key is refused exactly when it has the wrong size, isn't finite or has a count above 2^52 in absolute value. A tolerance is refused exactly when it's empty or has a bad setting, or in a regrouping has the wrong size or would refuse one of the map's readings. A refused key or tolerance changes nothing. Nor does withdrawing a reading that isn't there.
-- Every call in the table ends, and none panics, unless it runs out of memory or uses up its 2^63 ids, which it never skips. No recursion goes through more than 1,024 levels of the tree, whatever the keys.
+
+Where a reading goes:
+- An inserted reading joins the nearest representative within tolerance, or the older of two as near. It becomes a new one only if there's none. `find` and `eligible` rank entries in the same way.
+- The outcome is `:ambiguous` exactly when several entries were eligible, and lists them all, nearest first.
+- `regroup` starts with no entries and places the readings oldest first, as `insert` would. It returns every reading once, with its new entry and any ambiguity.
+- Every component counts toward nearest. Neither `insert` nor `regroup` passes over an eligible representative that has a smaller share in one component and a larger share in none. Age decides only when all the shares, taken largest first, are equal.
+
+When two keys are compared, none of these changes whether they're within tolerance, or how near they are:
+- Which of them is the representative.
+- Listing the components in another order, in the tolerance and both keys alike.
+- Replacing a stepped number by one with the same count, or a circular number by one at the same place on the circle.
+
+What each call keeps:
+- `insert` keeps the key and value as given, and `withdraw` hands them back. `regroup` keeps every reading's id, key and value.
+- `move` puts the reading in the chosen entry, with the same id, key and value, and returns the entry that it came from. It uses up no id.
+- `insert`, `withdraw` and `move` change no other reading, and no remaining entry's representative.
+- Moving a reading to its own entry changes nothing. A reading can always be moved straight back, if its old entry is still there.
+
+What's refused:
+- A key is refused exactly when it has the wrong size, isn't finite or has a count above 2^52 in absolute value.
+- A tolerance is refused exactly when it's empty or has a bad setting. `regroup` also refuses one that has the wrong size, or that would refuse one of the map's readings.
+- A move is refused exactly when the reading isn't in the map, the entry isn't, or the reading isn't within tolerance of the entry's representative. Its error is the first of those.
+- A refused call leaves the map as it was, and so does withdrawing a reading that isn't there. But a refused `insert` doesn't hand its value back. If the value can't be copied, check the key with `find` first.
+
+Every call in the table ends, and none panics, unless it runs out of memory or stack, or uses up its 2^63 ids, which it never skips.
 
 ### Where the proofs stop
-- They're checked for maps whose values are Ints or Texts. The laws about several calls in proved.stet, which include that calls end and don't panic, are checked for Texts.
-- "Within tolerance" and "nearest" mean the F64 arithmetic above, and not exact arithmetic.
-- The claims use the package's own code to move a circular number, and all that's proved of that is that it gives a finite number.
+- They're checked for maps whose values are Texts. Other types of value use the same code, and are tested.
+- "Within tolerance" and "nearest" mean the F64 arithmetic above, and not exact arithmetic. So two gaps that differ only in their last digit may give equal shares, and then tie.
+- The rules for a circular component are proved from each number's place on the circle. Finding that place is only tested, and so is the rule that numbers whole periods apart are treated alike.
+- No recursion goes through more than 1,024 levels of the map's search tree, whatever the keys, but your program has to leave enough stack for those. That they fit in Wasm's small stack is only tested, by slow/deep_keys.sh, which the gate doesn't run.
 - `stet add` reports three calls of `panic`. One is for running out of ids, and the other two are proved never to be reached.
-- Your program has to leave enough stack for those 1,024 levels. That they fit in Wasm's small stack is only tested, by slow/deep_keys.sh, which the gate doesn't run.
 
 ### What's only tested
 - Other types of value: records that own memory, and a type that can't be copied. The tests compare the map with a slow model (tests/model.tests).
-- That a whole map gives the same groups and rankings when its components are listed in another order (tests/nearest.tests). The proof is about one pair of keys.
-- That a circular number is moved exactly, and into the right range (kinds.tests), and that a whole map gives the same groups and rankings when numbers are whole periods apart or have the same counts (tests/nearest.tests).
+- That a circular number's place on the circle is found exactly (kinds.tests).
+- That a whole map gives the same groups and rankings when its components are listed in another order, or its numbers are whole periods apart or have the same counts (tests/nearest.tests). The proofs are about one pair of keys.
 - Which error a refused key or tolerance gives, which component and reading it names, and every error's message.
 - That the tree stays shallow for ordinary keys, and that a lookup reads little of it where groups of keys lie more than a tolerance apart. No speed is proved.
 - That a new project can add the package, release the first and last examples above, and run all three (test/importer.sh).
