@@ -1,0 +1,71 @@
+// Examples of regrouping, where a reading may join an entry that a later reading began.
+
+import tolerantmap { EntryId, Outcome, Placement, TolerantMap }
+
+// Makes a map of one plain component.
+fn map_of(limit: F64, keys: [F64]) -> TolerantMap<Int> {
+  var map = TolerantMap<Int>.new([limit])
+  for at, key in keys { _ = map.insert([key], at) }
+  map
+}
+
+// Returns each placement's reading, entry and outcome.
+fn rows(placements: [Placement]) -> List<(Int, Int, Outcome)> {
+  placements.map(placement => (Int(placement.reading), Int(placement.entry), placement.outcome))
+}
+
+test "regrouping gives a reading to a nearer representative that came later, and reports both" {
+  var map = map_of(2.0, [0.0])
+  expect map.insert([1.9], 1) == Placement { reading: 1, entry: 0, outcome: :joined }
+  _ = map.insert([2.1], 2)
+  expect map.reading(1)?.entry == EntryId(0)
+
+  expect rows(map.regroup([2.0]))
+    == [(0, 2, :created), (1, 3, :ambiguous([3, 2])), (2, 3, :created)]
+  expect map.entry(3)?.representative == [2.1] and map.entry(3)?.readings() == [1, 2]
+}
+
+test "a later reading's representative outlives it, until the next regrouping" {
+  var map = map_of(2.0, [0.0, 1.9, 2.1])
+  _ = map.regroup([2.0])
+  _ = map.withdraw(2)
+  expect map.entry(3)?.representative == [2.1] and map.entry(3)?.readings() == [1]
+  expect rows(map.regroup([2.0])) == [(0, 4, :created), (1, 4, :joined)]
+}
+
+test "a later representative that's equally near is reported, and the older one wins" {
+  var map = map_of(1.0, [0.0, 1.0, 2.0, 3.0, 4.0])
+  expect rows(map.regroup([1.0])) == [
+    (0, 3, :created),
+    (1, 3, :ambiguous([3, 4])),
+    (2, 4, :created),
+    (3, 4, :ambiguous([4, 5])),
+    (4, 5, :created),
+  ]
+  expect rows(map.regroup([1.0])) == [
+    (0, 6, :created),
+    (1, 6, :ambiguous([6, 7])),
+    (2, 7, :created),
+    (3, 7, :ambiguous([7, 8])),
+    (4, 8, :created),
+  ]
+}
+
+test "earlier and later representatives are ranked together, and the reading can still be moved" {
+  var map = TolerantMap<Int>.new([2.0, 2.0])
+  for key in [[0.0, 0.0], [3.0, 0.0]] { _ = map.insert(key, 0) }
+  expect map.insert([1.5, 1.5], 0)
+    == Placement { reading: 2, entry: 0, outcome: :ambiguous([0, 1]) }
+  _ = map.insert([1.5, 2.5], 0)
+
+  expect rows(map.regroup([2.0, 2.0]))
+    == [(0, 3, :created), (1, 4, :created), (2, 5, :ambiguous([5, 3, 4])), (3, 5, :created)]
+  expect map.move(2, 3) == 5
+}
+
+test "a later representative may be nearer round a circle, and the reading keeps its key" {
+  var map = map_of(0.0, [358.0, 719.75, 0.5])
+  expect rows(map.regroup_with_kinds([:circular(period: 360.0, limit: 2.0)]))
+    == [(0, 3, :created), (1, 4, :ambiguous([4, 3])), (2, 4, :created)]
+  expect map.reading(1)?.key == [719.75]
+}
