@@ -63,6 +63,35 @@ pub fn move_and_move_back(edit map: TolerantMap<Text>, id: ReadingId, to_entry: 
   if map.entry(from_entry) is not none { _ = map.move(id, from_entry) }
 }
 
+// Right after a regrouping, every reading is in the entry that a lookup of its key finds. It was
+// reported as ambiguous exactly when several entries are eligible, and with all of them.
+pub fn regroup_then_look_up(
+  edit map: TolerantMap<Text>,
+  limits: [F64],
+  kinds: [Kind]?,
+  id: ReadingId,
+) -> Bool {
+  claim result
+
+  placements = (if kinds is some(tolerance) {
+    map.regroup_with_kinds(tolerance)
+  } else {
+    map.regroup(limits)
+  }) catch _ {
+    return true
+  }
+
+  reading = map.reading(id) else return true
+  placement = placements.first_where(other => other.reading == id) else return false
+  (found, eligible) = (map.find(reading.key), map.eligible(reading.key)) catch _ { return false }
+  found == reading.entry
+    and if placement.outcome is :ambiguous(ids) {
+      eligible.size > 1 and ids == eligible
+    } else {
+      eligible.size == 1
+    }
+}
+
 // Every call ends, and none panics, even in std, unless the ids run out. This kind of claim can't
 // cover a recursion's stack, which kdtree.stet's `must not panic` does.
 pub fn make_every_call(

@@ -64,6 +64,32 @@ test "a reading never passes over a representative that's as near everywhere and
   }
 }
 
+test "a regrouping's answers are what lookups give right after it" (
+  before: [Limit; 3],
+  after: [Limit; 3],
+  seed: Int,
+) {
+  var rng = random.new(seed)
+  is_mixed = each(false, true)
+  var (map, _) = fill(draw_kinds(before, is_mixed, edit rng), draw_keys(before.size, edit rng))
+  for id in map.reading_ids() {
+    if rng.below(4) == 0 { _ = map.withdraw(id) }
+  }
+
+  placements = map.regroup_with_kinds(draw_kinds(after, is_mixed, edit rng))
+  expect placements.map(placement => placement.reading) == map.reading_ids()
+  for placement in placements {
+    reading = map.reading(placement.reading) else panic("a placed reading is missing")
+    expect reading.entry == placement.entry and map.find(reading.key) == reading.entry
+    eligible = map.eligible(reading.key)
+    if eligible.size > 1 {
+      expect placement.outcome == :ambiguous(eligible)
+    } else {
+      expect placement.outcome is :created | :joined
+    }
+  }
+}
+
 test "reversing the ages only reorders representatives that have the same shares" (
   limits: [Limit; 3],
   seed: Int,
