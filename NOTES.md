@@ -12,7 +12,7 @@ These hold for any mix of plain, relative, circular and stepped components. Each
 4. Each accepted reading belongs to exactly one entry, with the key and value that I gave it, until I withdraw it.
 5. A representative never moves unless I regroup, and a reading never changes entry unless I move it or regroup. A representative outlives the reading that it came from, and an entry goes only with its last reading, whether that's withdrawn or moved.
 6. A key is refused if it isn't finite, or if a stepped component's count is above 2^52 in absolute value. A regrouping is refused if its tolerance would refuse a reading that the map holds. A move is refused if the reading or the entry isn't in the map, or if it would break rule 1. A refused call changes nothing.
-7. Regrouping forgets moves, places the readings oldest first, each by rule 3, and reports every ambiguity.
+7. Regrouping forgets moves. Taken oldest first, a reading begins an entry if no representative so far is within tolerance, and every other reading joins the nearest of all those representatives, by rule 3. So right after it, every reading is in the entry that looking up its key finds, and was reported as ambiguous exactly when several entries are eligible for it.
 8. An id is never reused, and the smaller of two ids is the older.
 9. No keys, and no order of calls, can make the map panic, short of running out of memory or ids.
 10. Unless I move it there, a reading never joins a representative when another eligible one is as near in every component and nearer in one, by their shares.
@@ -32,8 +32,8 @@ These hold for any mix of plain, relative, circular and stepped components. Each
 - Regrouping checks the tolerance's settings, then its size, and then the readings. A representative whose reading was withdrawn can't cause a refusal.
 - A move checks the reading, then the entry, and then the tolerance. It goes by the entries that are there now, so the entry needn't have been eligible, or have existed, when the reading was inserted.
 - A move should cost about what a withdrawal does, however many readings the two entries hold.
+- A regrouping may take up to about twice as long as inserting the same readings.
 - The two slow kinds of key that README.md names need only be correct.
 - Inserting the same key and value twice makes two readings.
-- A reading stays in its entry even if a nearer representative appears later, so `find` of its key may then give another entry.
 - Regrouping can't change the number of components, even in an empty map. Under the same tolerance it can still change the groups, since it forgets moves, and representatives whose readings were withdrawn.
 - 0.0 and -0.0 are equal as components, and each is kept as it was given.

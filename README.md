@@ -34,12 +34,12 @@ demo/main.stet is a longer example, which you can try with `stet run demo/main.s
 |-|-|
 | `TolerantMap<V>.new(limits)` | Makes an empty map, with a plain limit for each of one or more components. |
 | `TolerantMap<V>.new_with_kinds(kinds)` | The same, with a `Kind` for each component, in any mix. |
-| `insert(key, value)` | Adds a reading. Returns its id, its entry's id and an outcome: `:created`, `:joined`, or `:ambiguous(ids)` with every eligible entry, nearest first. |
+| `insert(key, value)` | Adds a reading. Returns its id, its entry's id and an outcome: `:created`, `:joined`, or `:ambiguous(ids)` with every entry that's eligible at the time, nearest first. |
 | `find(key)` | Returns the entry that the key would join, if any. |
 | `eligible(key)` | Returns every entry whose representative is within tolerance, nearest first. |
 | `withdraw(id)` | Takes a reading out and returns it. The representative stays until the entry's last reading goes. |
 | `move(reading, entry)` | Moves a reading to any entry whose representative is within tolerance, nearest or not. Returns the entry that it came from. |
-| `regroup(limits)`, `regroup_with_kinds(kinds)` | Places all the readings again, oldest first, and returns where each went, as `insert` does. Readings keep their ids, entries get new ones, and moves are forgotten. Any component's kind may change, and a list of numbers makes them all plain. |
+| `regroup(limits)`, `regroup_with_kinds(kinds)` | Groups all the readings again (see below), and returns each one's id, entry and outcome, oldest first. Readings keep their ids, entries get new ones, and moves are forgotten. Any component's kind may change, and a list of numbers makes them all plain. |
 | `reading(id)`, `readings_of(entry)` | Return one reading, or an entry's readings oldest first, each with its original `key`, its `value` and its `entry`. |
 | `entry(id)` | Returns an entry, with its `representative`, its `size()` and the ids of its `readings()`. |
 | `entry_ids()`, `reading_ids()` | Return the ids, oldest first. |
@@ -107,6 +107,15 @@ Readings and representatives come back exactly as you gave them, never moved or 
 - Nor is a tie in decimals always a tie in F64. With a limit of 0.25, a key of 0.3 is nearer to 0.1 than to 0.5, whichever is older.
 - A stepped component cures both the missed neighbors and the ties, since counts are subtracted exactly. With a step of 0.1, 1.0 and 1.1 count as 10 and 11, which are 1 step apart. And 0.3 counts as 3, which is equally near to 1 and 5, so it joins the older.
 
+## Inserting and regrouping
+**An insert reports only the entries that are there at the time,** and never moves an earlier reading. With limit 2, insert 0, 1.9 and 2.1. The 1.9 joins 0 and isn't ambiguous, and it stays there when 2.1 begins a nearer entry.
+
+Regrouping under the same tolerance, by `map.regroup_with_kinds(map.tolerance())`, catches the rest. Here it puts 1.9 with 2.1, and reports it as ambiguous with both. A regrouping has two steps:
+1. Taken oldest first, a reading begins an entry if no representative so far is within tolerance. Its outcome is `:created`.
+2. Every other reading joins the nearest of all those representatives that are within tolerance, even one that a later reading began. It's `:ambiguous` exactly when there are several.
+
+So an entry's oldest reading needn't be the one that began it.
+
 ## Moving a reading
 When several entries were eligible, you may learn later that the reading belongs to another of them.
 
@@ -157,8 +166,9 @@ After any inserts, withdrawals, moves and regroupings:
 
 Where a reading goes:
 - An inserted reading joins the nearest representative within tolerance, or the older of two as near. It becomes a new one only if there's none. `find` and `eligible` rank entries in the same way.
-- The outcome is `:ambiguous` exactly when several entries were eligible, and lists them all, nearest first.
-- `regroup` starts with no entries and places the readings oldest first, as `insert` would. It returns every reading once, with its new entry and any ambiguity.
+- An insert's outcome is `:ambiguous` exactly when several entries were eligible, and lists them all, nearest first.
+- `regroup` starts with no entries, and follows the two steps above. It returns every reading once, oldest first, with its new entry and any ambiguity.
+- Right after a regrouping, every reading is in the entry that `find` gives for its key. It was reported as ambiguous exactly when `eligible` lists several entries, and with that list.
 - Every component counts toward nearest. Neither `insert` nor `regroup` passes over an eligible representative that has a smaller share in one component and a larger share in none. Age decides only when all the shares, taken largest first, are equal.
 
 When two keys are compared, none of these changes whether they're within tolerance, or how near they are:
@@ -185,7 +195,7 @@ Every call in the table ends, and none panics, unless it runs out of memory or s
 - "Within tolerance" and "nearest" mean the F64 arithmetic above, and not exact arithmetic. So two gaps that differ only in their last digit may give equal shares, and then tie.
 - The rules for a circular component are proved from each number's place on the circle. Finding that place is only tested, and so is the rule that numbers whole periods apart are treated alike.
 - No recursion goes through more than 1,024 levels of the map's search tree, whatever the keys, but your program has to leave enough stack for those. That they fit in Wasm's small stack is only tested, by slow/deep_keys.sh, which the gate doesn't run.
-- `stet add` reports three calls of `panic`. One is for running out of ids, and the other two are proved never to be reached.
+- `stet add` reports five calls of `panic`. One is for running out of ids, and the other four are proved never to be reached.
 
 ### What's only tested
 - Other types of value: records that own memory, and a type that can't be copied. The tests compare the map with a slow model (tests/model.tests).

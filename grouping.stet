@@ -78,6 +78,17 @@ pub fn Grouping.eligible(self, key: [F64]) -> List<EntryId> {
 
   claim @is_ranking(result, key, Int(@next_id))
 
+  var ids = @within_tolerance(key)
+  @sort_best_first(edit ids, key)
+  ids
+}
+
+// Returns the same entries, in no particular order.
+fn Grouping.within_tolerance(self, key: [F64]) -> List<EntryId> {
+  proved require is_key(@tolerance.kinds, key)
+
+  claim every id: EntryId { result.count_of(id) == Int(@is_eligible(id, key)) }
+
   var ids = List<EntryId>()
   if @tolerance.is_plain() {
     prove identical(key, positions_of(@tolerance.kinds, key))
@@ -90,7 +101,6 @@ pub fn Grouping.eligible(self, key: [F64]) -> List<EntryId> {
     found_once(self, key, id)
   }
 
-  @sort_best_first(edit ids, key)
   ids
 }
 
@@ -162,6 +172,28 @@ pub fn Grouping.place(edit self, reading: ReadingId, key: [F64]) -> Placement {
     return Placement { reading, entry: nearest, outcome }
   }
 
+  Placement { reading, entry: @begin(reading, key), outcome: :created }
+}
+
+// Puts a new reading in a new entry if none is eligible, and otherwise leaves it out.
+pub fn Grouping.begin_if_apart(edit self, reading: ReadingId, key: [F64]) -> EntryId? {
+  proved require is_key(@tolerance.kinds, key)
+
+  claim (result is not none) == (old self).is_apart(key, Int(old @next_id))
+  claim if result is some(entry) {
+    @has_begun(old self, entry, reading, key)
+  } else {
+    identical(self, old self)
+  }
+
+  if @within_tolerance(key).is_empty() { @begin(reading, key) } else { none }
+}
+
+fn Grouping.begin(edit self, reading: ReadingId, key: [F64]) -> EntryId {
+  proved require is_key(@tolerance.kinds, key) and @is_apart(key, Int(@next_id))
+
+  claim @has_begun(old self, result, reading, key)
+
   proof within_itself(@tolerance.kinds, key)
   prove every _, other in @entries {
     not is_within(@tolerance.kinds, other.representative, key)
@@ -173,7 +205,7 @@ pub fn Grouping.place(edit self, reading: ReadingId, key: [F64]) -> Placement {
   @next_id = EntryId(next_number(Int(entry)))
   @entries[entry] = Entry { representative: key, members: Set.of([reading]) }
   @tree.add(Point { id: entry, key: @tolerance.position(key) }, @tolerance)
-  Placement { reading, entry, outcome: :created }
+  entry
 }
 
 // Takes a reading out of its entry, and removes the entry if that was its last.
@@ -275,6 +307,34 @@ pub spec fn Grouping.was_eligible(self, id: EntryId, key: [F64], next_id: Int) -
   Int(id) < next_id and @is_eligible(id, key)
 }
 
+// Whether no entry was eligible, when `next_id` was the next entry's id.
+pub spec fn Grouping.is_apart(self, key: [F64], next_id: Int) -> Bool {
+  every id: EntryId { not @was_eligible(id, key, next_id) }
+}
+
+// Whether the only change to a grouping is a new entry, which this reading began.
+pub spec fn Grouping.has_begun(
+  self,
+  was: Grouping,
+  entry: EntryId,
+  reading: ReadingId,
+  key: [F64],
+) -> Bool {
+  identical(@tolerance, was.tolerance)
+    and entry == was.next_id
+    and Int(@next_id) == Int(entry) + 1
+    and identical(@representative(entry), some(key))
+    and @is_eligible(entry, key)
+    and (every id: EntryId {
+      id == entry or identical(@representative(id), was.representative(id))
+    })
+    and every id: EntryId {
+      every member: ReadingId {
+        @holds(id, member) == (was.holds(id, member) or (id == entry and member == reading))
+      }
+    }
+}
+
 // Whether a list has each entry that was eligible once, and no other, with the best first.
 pub spec fn Grouping.is_ranking(self, ids: [EntryId], key: [F64], next_id: Int) -> Bool {
   (every id: EntryId { ids.count_of(id) == Int(@was_eligible(id, key, next_id)) })
@@ -286,40 +346,56 @@ pub spec fn Grouping.is_ranking(self, ids: [EntryId], key: [F64], next_id: Int) 
 // Whether the spec called for this placement of a key, when `next_id` was the next entry's id.
 pub spec fn Grouping.calls_for(self, placement: Placement, key: [F64], next_id: Int) -> Bool {
   match placement.outcome {
-    :created => {
-      Int(placement.entry) == next_id and every id: EntryId { not @was_eligible(id, key, next_id) }
-    }
+    :created => Int(placement.entry) == next_id and @is_apart(key, next_id)
     :joined => every id: EntryId { @was_eligible(id, key, next_id) == (id == placement.entry) }
     :ambiguous(ids) => ids.size > 1 and ids[0] == placement.entry and @is_ranking(ids, key, next_id)
   }
 }
 
-// Whether this grouping and these placements are what comes of placing some keys in order, starting
-// with no entries. Each key only sees the entries that the keys before it began.
+// Whether this grouping's representatives are those that some keys call for, starting with no
+// entries. Taken in order, a key begins an entry exactly when none so far is eligible, and `begun`
+// has the entry that each key began.
+pub spec fn Grouping.is_begun_by(
+  self,
+  keys: [List<F64>],
+  begun: [EntryId?],
+  first_id: EntryId,
+) -> Bool {
+  begun.size == keys.size
+    and Int(@next_id) == id_after(begun, first_id)
+    and (every id, _ in @entries { id >= first_id })
+    and every at, own in begun {
+      next_id = id_after(begun[..at], first_id)
+      @is_apart(keys[at], next_id) == (own is not none)
+        and if own is some(entry) {
+          Int(entry) == next_id and identical(@representative(entry), some(keys[at]))
+        }
+    }
+}
+
+spec fn id_after(begun: [EntryId?], first_id: EntryId) -> Int {
+  Int(first_id) + begun.count(own => own is not none)
+}
+
+// Whether this grouping and these placements are what comes of regrouping some keys. A key that
+// doesn't begin an entry sees all of the entries, even those that later keys began.
 pub spec fn Grouping.comes_from(
   self,
   keys: [List<F64>],
   placements: [Placement],
   first_id: EntryId,
 ) -> Bool {
-  placements.size == keys.size
-    and Int(@next_id) == id_after(placements, first_id)
-    and (every id, _ in @entries { id >= first_id })
-    and every at, placement in placements {
-      @calls_for(placement, keys[at], id_after(placements[..at], first_id))
-        and if placement.outcome is :created {
-          identical(@representative(placement.entry), some(keys[at]))
-        }
-    }
+  @is_begun_by(keys, placements.map(entry_begun), first_id) and every at, placement in placements {
+    placement.outcome is :created or @calls_for(placement, keys[at], Int(@next_id))
+  }
 }
 
-spec fn id_after(placements: [Placement], first_id: EntryId) -> Int {
-  Int(first_id) + placements.count(placement => placement.outcome is :created)
+pub spec fn entry_begun(placement: Placement) -> EntryId? {
+  if placement.outcome is :created { some(placement.entry) } else { none }
 }
 
-// If an older representative is within a regrouped key's reach, it's farther away, and it's
-// reported.
-pub proof fn no_older_entry_is_passed_over(
+// If any other representative is within a regrouped key's reach, it ranks lower, and it's reported.
+pub proof fn no_entry_is_passed_over(
   grouping: Grouping,
   keys: [List<F64>],
   placements: [Placement],
@@ -328,11 +404,11 @@ pub proof fn no_older_entry_is_passed_over(
   require grouping.comes_from(keys, placements, first_id)
 
   claim every at, placement in placements {
-    every older: EntryId {
-      if older < placement.entry and grouping.is_eligible(older, keys[at]) {
-        grouping.beats(placement.entry, older, keys[at])
+    every other: EntryId {
+      if other != placement.entry and grouping.is_eligible(other, keys[at]) {
+        grouping.beats(placement.entry, other, keys[at])
           and placement.outcome is :ambiguous(ids)
-          and ids.has(older)
+          and ids.has(other)
       }
     }
   }

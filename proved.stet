@@ -2,7 +2,7 @@
 // several calls is a function that makes them. These use Text values, so that the package's claims
 // are also proved for values that own memory.
 
-import ./grouping { next_number }
+import ./grouping { next_number, placed_as_ranked }
 import ./tolerantmap { EntryId, Kind, Placement, ReadingId, TolerantMap }
 
 pub type Change =
@@ -82,10 +82,20 @@ pub fn regroup_then_look_up(
   }
 
   reading = map.reading(id) else return true
-  placement = placements.first_where(other => other.reading == id) else return false
+  at = placements.find_where(placement => placement.reading == id) else return false
   (found, eligible) = (map.find(reading.key), map.eligible(reading.key)) catch _ { return false }
+  spec keys = (old map).keys_oldest_first()
+  prove identical(keys[at], reading.key)
+  proof placed_as_ranked(
+    map.current_grouping(),
+    keys,
+    placements,
+    (old map).next_entry_id(),
+    at,
+    eligible,
+  )
   found == reading.entry
-    and if placement.outcome is :ambiguous(ids) {
+    and if placements[at].outcome is :ambiguous(ids) {
       eligible.size > 1 and ids == eligible
     } else {
       eligible.size == 1

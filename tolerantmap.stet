@@ -11,7 +11,7 @@ pub module
 // claims for the guards in its generic code.
 must only panic explicitly
 
-import ./grouping { Grouping, next_number, one_more_placed }
+import ./grouping { Grouping, entry_begun, next_number, one_more_offered, one_more_placed }
 import ./ids
 import ./kinds { all_plain, is_setting }
 import ./tolerance { Tolerance, are_plain, is_first_uncountable, is_key, is_tolerance }
@@ -261,8 +261,11 @@ pub fn TolerantMap.regroup(edit self, tolerance: [F64]) -> List<Placement> fails
   @regroup_with_kinds(all_plain(tolerance))
 }
 
-// Dissolves every entry, and places the readings again under a new tolerance, oldest first. It
-// returns where each went, in that order. Readings keep their ids, and the entries get new ones.
+// Dissolves every entry, and groups the readings again under a new tolerance. Taken oldest first, a
+// reading begins an entry if no representative so far is within tolerance. Then each of the others
+// joins the nearest of all the representatives, even one that a later reading began.
+//
+// It returns where each went, oldest first. Readings keep their ids, and the entries get new ones.
 pub fn TolerantMap.regroup_with_kinds(edit self, tolerance: [Kind]) -> List<Placement>
     fails ToleranceError {
   spec keys = (old self).keys_oldest_first()
@@ -281,14 +284,16 @@ pub fn TolerantMap.regroup_with_kinds(edit self, tolerance: [Kind]) -> List<Plac
 
   if @oldest_uncountable(checked) is some((id, axis)) { fail :count_too_large(id, axis) }
 
-  // The ids carry on, so that one from before can't find an unrelated entry.
-  var regrouped = Grouping.new(checked, @grouping.next_id), placements = List<Placement>()
   ids = @reading_ids()
+  var (regrouped, begun) = @choose_representatives(checked, ids)
+  var placements = List<Placement>()
+  spec chosen = regrouped
   for at, id in ids {
     invariant identical(regrouped.tolerance.kinds, tolerance)
       and regrouped.next_id >= @grouping.next_id
     invariant placements.size == at
-      and regrouped.comes_from(keys[..at], placements, @grouping.next_id)
+      and regrouped.is_begun_by(keys, begun, @grouping.next_id)
+      and regrouped.has_placed(keys, begun, placements)
     invariant every i, placement in placements {
       placement.reading == ids[i] and @readings.get(ids[i])?.entry == placement.entry
     }
@@ -302,23 +307,69 @@ pub fn TolerantMap.regroup_with_kinds(edit self, tolerance: [Kind]) -> List<Plac
     invariant every entry: EntryId {
       every other: ReadingId {
         regrouped.holds(entry, other)
-          == (ids[..at].has(other)
-            and @readings.get(other) is some(reading)
-            and reading.entry == entry)
+          == if ids[..at].has(other) {
+            @readings.get(other) is some(reading) and reading.entry == entry
+          } else {
+            chosen.holds(entry, other)
+          }
       }
     }
 
     edit reading = @readings.get(id) else panic("a listed reading is in the map")
+    own = begun.get(at) else panic("every reading had its turn to begin an entry")
     spec before = regrouped
-    placement = regrouped.place(id, reading.key)
     prove identical(reading.key, keys[at])
-    proof one_more_placed(before, regrouped, keys, placements, @grouping.next_id, placement)
+    prove not ids[..at].has(id)
+    prove every entry: EntryId { chosen.holds(entry, id) == (own == entry) }
+    placement = if own is some(entry) {
+      Placement { reading: id, entry, outcome: :created }
+    } else {
+      regrouped.place(id, reading.key)
+    }
+
+    proof one_more_placed(before, regrouped, keys, begun, @grouping.next_id, placements, placement)
     reading.entry = placement.entry
     placements.push(placement)
   }
 
+  prove placements.map(entry_begun) == begun
   @grouping = regrouped
   placements
+}
+
+// Returns a new grouping that has only the readings which begin entries, and the entry that each
+// reading began, if any.
+fn TolerantMap.choose_representatives(
+  self,
+  take tolerance: Tolerance,
+  ids: [ReadingId],
+) -> (Grouping, List<EntryId?>) {
+  spec keys = @keys_oldest_first()
+
+  proved require ids == @reading_ids()
+  proved require every _, reading in @readings { is_key(tolerance.kinds, reading.key) }
+
+  claim identical(result.0.tolerance, old tolerance)
+  claim result.0.is_begun_by(keys, result.1, @grouping.next_id)
+  claim result.0.holds_only(ids, result.1)
+
+  // The ids carry on, so that one from before can't find an unrelated entry.
+  var chosen = Grouping.new(tolerance, @grouping.next_id), begun = List<EntryId?>()
+  for at, id in ids {
+    invariant identical(chosen.tolerance, old tolerance)
+    invariant begun.size == at and chosen.is_begun_by(keys[..at], begun, @grouping.next_id)
+    invariant chosen.holds_only(ids[..at], begun)
+
+    reading = @readings.get(id) else panic("a listed reading is in the map")
+    spec before = chosen
+    own = chosen.begin_if_apart(id, reading.key)
+    prove identical(reading.key, keys[at])
+    prove not ids[..at].has(id)
+    proof one_more_offered(before, chosen, keys, begun, @grouping.next_id, id, own)
+    begun.push(own)
+  }
+
+  (chosen, begun)
 }
 
 // Returns the oldest reading that a tolerance would refuse, and the component that's at fault.
@@ -438,7 +489,9 @@ pub fn TolerantMap.reading_count(self) -> Size { @readings.size }
 // copy, so that it can be passed to a regrouping of the same map.
 pub fn TolerantMap.tolerance(self) -> List<Kind> { @grouping.tolerance.kinds }
 
-// The laws in proved.stet need these two.
+// The laws in proved.stet need these three.
+internal spec fn TolerantMap.current_grouping(self) -> Grouping { @grouping }
+
 internal spec fn TolerantMap.next_reading_id(self) -> ReadingId { @next_id }
 
 internal spec fn TolerantMap.next_entry_id(self) -> EntryId { @grouping.next_id }
@@ -447,12 +500,12 @@ spec fn are_limits(limits: [F64]) -> Bool {
   limits.size > 0 and every limit in limits { is_setting(limit) }
 }
 
-spec fn TolerantMap.keys_oldest_first(self) -> [List<F64>] {
+internal spec fn TolerantMap.keys_oldest_first(self) -> [List<F64>] {
   @reading_ids().map(id => @readings[id].key)
 }
 
 spec fn TolerantMap.is_regrouping_of(self, was: TolerantMap<V>, placements: [Placement]) -> Bool {
-  // The readings are placed oldest first, each by the rule that `insert` follows.
+  // The readings begin entries oldest first, and each of the rest joins the nearest of them all.
   @grouping.comes_from(was.keys_oldest_first(), placements, was.grouping.next_id)
     // The list says where each reading now is.
     and (every at, placement in placements {

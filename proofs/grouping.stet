@@ -2,43 +2,125 @@
 
 part of grouping
 
-// Placing one more key leaves the earlier placements right, since they don't see a newer entry.
+// A new entry leaves the earlier choices of representatives right, since they didn't see it.
+pub proof fn one_more_offered(
+  was: Grouping,
+  now: Grouping,
+  keys: [List<F64>],
+  begun: [EntryId?],
+  first_id: EntryId,
+  reading: ReadingId,
+  own: EntryId?,
+) {
+  require begun.size < keys.size
+
+  spec done = begun.size
+
+  require was.is_begun_by(keys[..done], begun, first_id)
+  require (own is not none) == was.is_apart(keys[done], Int(was.next_id))
+  require if own is some(entry) {
+    now.has_begun(was, entry, reading, keys[done])
+  } else {
+    identical(now, was)
+  }
+
+  claim now.is_begun_by(keys[..done + 1], begun + [own], first_id)
+
+  prove every at in 0..=done {
+    now.is_apart(keys[at], id_after(begun[..at], first_id))
+      == was.is_apart(keys[at], id_after(begun[..at], first_id))
+  } by {
+    still_apart(was, now, keys[at], id_after(begun[..at], first_id))
+  }
+}
+
+// Whether each of some readings is in just the entry that it began, if any, and no other is placed.
+pub spec fn Grouping.holds_only(self, readings: [ReadingId], begun: [EntryId?]) -> Bool {
+  readings.size == begun.size and every entry: EntryId {
+    (every at, reading in readings { @holds(entry, reading) == (begun[at] == entry) })
+      and every reading: ReadingId {
+        if @holds(entry, reading) { readings.has(reading) }
+      }
+  }
+}
+
+// Whether the first keys have been placed as a regrouping should place them.
+pub spec fn Grouping.has_placed(
+  self,
+  keys: [List<F64>],
+  begun: [EntryId?],
+  placements: [Placement],
+) -> Bool {
+  placements.size <= keys.size
+    and placements.size <= begun.size
+    and every at, placement in placements {
+      entry_begun(placement) == begun[at]
+        and (placement.outcome is :created or @calls_for(placement, keys[at], Int(@next_id)))
+    }
+}
+
+// A key that began no entry has one to join, so placing it changes no representative.
 pub proof fn one_more_placed(
   was: Grouping,
   now: Grouping,
   keys: [List<F64>],
-  placements: [Placement],
+  begun: [EntryId?],
   first_id: EntryId,
+  placements: [Placement],
   placement: Placement,
 ) {
   require placements.size < keys.size
+  require was.is_begun_by(keys, begun, first_id), was.has_placed(keys, begun, placements)
 
   spec done = placements.size
-  spec key = keys[done]
 
-  require was.comes_from(keys[..done], placements, first_id)
-  require was.calls_for(placement, key, Int(was.next_id))
-  require identical(now.tolerance, was.tolerance)
-  require Int(now.next_id) == Int(was.next_id) + Int(placement.outcome is :created)
-  require if placement.outcome is :created {
-    identical(now.representative(placement.entry), some(key))
+  require if begun[done] is some(entry) {
+    identical(now, was) and placement.entry == entry and placement.outcome is :created
+  } else {
+    was.calls_for(placement, keys[done], Int(was.next_id))
+      and identical(now.tolerance, was.tolerance)
+      and if placement.outcome is not :created {
+        now.next_id == was.next_id and now.keeps_representatives(was, Int(was.next_id))
+      }
   }
 
-  require every id: EntryId {
-    (id == placement.entry and placement.outcome is :created)
-      or identical(now.representative(id), was.representative(id))
-  }
+  claim entry_begun(placement) == begun[done]
+  claim now.is_begun_by(keys, begun, first_id)
+  claim now.has_placed(keys, begun, placements + [placement])
+  claim now.is_eligible(placement.entry, keys[done])
 
-  claim now.comes_from(keys[..done + 1], placements + [placement], first_id)
-
-  still_called_for(was, now, placement, key, Int(was.next_id))
-
-  // No entry that an earlier key could see has changed.
-  prove every at, earlier in placements {
-    now.calls_for(earlier, keys[at], id_after(placements[..at], first_id))
+  prove entry_begun(placement) == begun[done]
+  prove now.keeps_representatives(was, Int(was.next_id))
+  prove every at, key in keys {
+    now.is_apart(key, id_after(begun[..at], first_id))
+      == was.is_apart(key, id_after(begun[..at], first_id))
   } by {
-    // Such a key only sees ids below the one that was next at its turn.
-    still_called_for(was, now, earlier, keys[at], id_after(placements[..at], first_id))
+    still_apart(was, now, key, id_after(begun[..at], first_id))
+  }
+
+  prove every at, each in placements + [placement] {
+    if each.outcome is not :created { now.calls_for(each, keys[at], Int(was.next_id)) }
+  } by {
+    still_called_for(was, now, each, keys[at], Int(was.next_id))
+  }
+
+  if begun[done] is some(entry) { within_itself(now.tolerance.kinds, keys[done]) }
+}
+
+// Whether the tolerance is as it was, and so is the representative of every id below `next_id`.
+spec fn Grouping.keeps_representatives(self, was: Grouping, next_id: Int) -> Bool {
+  identical(@tolerance, was.tolerance) and every id: EntryId {
+    if Int(id) < next_id { identical(@representative(id), was.representative(id)) }
+  }
+}
+
+proof fn still_apart(was: Grouping, now: Grouping, key: [F64], next_id: Int) {
+  require now.keeps_representatives(was, next_id)
+
+  claim now.is_apart(key, next_id) == was.is_apart(key, next_id)
+
+  prove every id: EntryId {
+    now.was_eligible(id, key, next_id) == was.was_eligible(id, key, next_id)
   }
 }
 
@@ -49,12 +131,72 @@ proof fn still_called_for(
   key: [F64],
   next_id: Int,
 ) {
-  require was.calls_for(placement, key, next_id), identical(now.tolerance, was.tolerance)
-  require every id: EntryId {
-    if Int(id) < next_id { identical(now.representative(id), was.representative(id)) }
-  }
+  require was.calls_for(placement, key, next_id), now.keeps_representatives(was, next_id)
 
   claim now.calls_for(placement, key, next_id)
+}
+
+// A regrouped key's placement says what its ranking among all the entries does.
+pub proof fn placed_as_ranked(
+  grouping: Grouping,
+  keys: [List<F64>],
+  placements: [Placement],
+  first_id: EntryId,
+  at: Size,
+  ranked: [EntryId],
+) {
+  require at < keys.size, grouping.comes_from(keys, placements, first_id)
+  require grouping.is_ranking(ranked, keys[at], Int(grouping.next_id))
+
+  claim placements[at].reports(ranked)
+
+  spec placement = placements[at]
+  if placement.outcome is :ambiguous(ids) {
+    only_one_ranking(grouping, ids, ranked, keys[at])
+  } else {
+    if placement.outcome is :created {
+      prove identical(grouping.representative(placement.entry), some(keys[at]))
+      within_itself(grouping.tolerance.kinds, keys[at])
+    }
+
+    prove every id: EntryId {
+      grouping.is_eligible(id, keys[at]) == (id == placement.entry)
+    }
+
+    only_one_ranking(grouping, [placement.entry], ranked, keys[at])
+  }
+}
+
+// Of two entries, only one beats the other, so some entries can be ranked in only one way.
+proof fn only_one_ranking(grouping: Grouping, a: [EntryId], b: [EntryId], key: [F64]) {
+  require is_permutation(a, b)
+  require every j in 0..a.size {
+    every i in 0..j { grouping.beats(a[i], a[j], key) }
+  }
+
+  require every j in 0..b.size {
+    every i in 0..j { grouping.beats(b[i], b[j], key) }
+  }
+
+  claim a == b
+
+  if a.size > 0 {
+    prove a.has(b[0]) and b.has(a[0])
+    prove not (grouping.beats(a[0], b[0], key) and grouping.beats(b[0], a[0], key))
+    prove a[0] == b[0]
+    only_one_ranking(grouping, a[1..], b[1..], key)
+  }
+}
+
+// Whether a placement is in the first of some entries, and is ambiguous with them if they're
+// several.
+pub spec fn Placement.reports(self, ranked: [EntryId]) -> Bool {
+  ranked.first() == @entry
+    and if @outcome is :ambiguous(ids) {
+      ranked.size > 1 and ids == ranked
+    } else {
+      ranked.size == 1
+    }
 }
 
 // A search of the tree gives an id once if its entry is eligible, and otherwise not at all.

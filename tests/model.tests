@@ -112,7 +112,20 @@ fn Model.regroup(edit self, tolerance: [Kind]) -> List<Placement> {
   rows = replace(edit @rows, [])
   @anchors.clear()
   @tolerance = tolerance
-  rows.map(row => @place(row.id, row.key, row.value))
+
+  var founders = Set<ReadingId>()
+  for row in rows {
+    if @eligible(row.key).is_empty() {
+      _ = @place(row.id, row.key, row.value)
+      founders.add(row.id)
+    }
+  }
+
+  @rows.clear()
+  rows.map(row => {
+    placement = @place(row.id, row.key, row.value)
+    if founders.has(row.id) { Placement { ..placement, outcome: :created } } else { placement }
+  })
 }
 
 // The map and the model, which take each step together.
