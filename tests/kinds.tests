@@ -116,6 +116,34 @@ test "a count above 2^52 is refused, and uses up no id" {
   expect map.insert([0.0], 0).reading == 2
 }
 
+test "hundredths that are too large to be counted reliably are refused" {
+  var map = map_of(:stepped(step: 0.01, steps: 0))
+  refused = each(
+    40_000_000_000_000.02,
+    40_000_000_000_000.03,
+    11_258_999_068_426.25,
+    -11_258_999_068_426.25,
+  )
+
+  expect map.insert([refused], 0) fails :count_too_large(0)
+  expect map.find([refused]) fails :count_too_large(0)
+  expect map.insert([11_258_999_068_426.23], 0)
+    == Placement { reading: 0, entry: 0, outcome: :created }
+  expect put(edit map, 11_258_999_068_426.24) == (1, :created)
+  expect put(edit map, -11_258_999_068_426.24) == (2, :created)
+}
+
+test "timestamps in microseconds fit a plain component, and can't be regrouped as stepped" {
+  var map = map_of(:plain(1.0))
+  expect put(edit map, 5.0) == (0, :created)
+  expect put(edit map, 1_799_000_000_000_000.0) == (1, :created)
+  expect put(edit map, 1_799_000_000_000_001.0) == (1, :joined)
+  expect put(edit map, 1_799_000_000_000_002.0) == (2, :created)
+  before = copy map
+  expect map.regroup_with_kinds([:stepped(1.0, 1)]) fails :count_too_large(1, 0)
+  expect map == before
+}
+
 test "a count is checked after a key's size and finiteness, and the first is named" {
   map = TolerantMap<Int>.new_with_kinds([:circular(1.0, 0.0), :stepped(1e-9, 1), :stepped(1.0, 1)])
   expect map.find([0.0, 1e300]) fails :wrong_size(_)
