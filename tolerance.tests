@@ -1,3 +1,4 @@
+import random
 import ./kinds { Kind, all_plain }
 
 fn plain(limits: [F64]) -> Tolerance { Tolerance.new(all_plain(limits)) }
@@ -83,5 +84,30 @@ test "within tolerance, and the shares, don't depend on which key is the represe
   if tolerance.covers(x, y) {
     expect tolerance.distance([a], [b]) == tolerance.distance([b], [a])
     expect 0.0 <= tolerance.largest_share([a], [b]) <= 1.0
+  }
+}
+
+// Returns the float that a user gets by writing this decimal.
+fn decimal(digits: i128, exponent: Int) -> F64 {
+  "{digits}e{exponent}".to_float() else panic("a decimal is a float")
+}
+
+// The decimals are worked out in whole numbers, so the right count doesn't come from any float.
+test "a decimal that's a whole number of steps is counted as that number, or refused" {
+  var rng = random.new(1)
+  for bits in 0..=60 {
+    for _ in 0..2000 {
+      // The step has up to 18 digits, and is at least 1e-300.
+      digits = i128(1 + rng.below(10.pow(1 + rng.below(18))))
+      exponent = rng.below(570) - 300
+      tolerance = Tolerance.new([:stepped(decimal(digits, exponent), 0)])
+
+      // Half of the counts are beside a power of two, where the floats' spacing changes.
+      size = if rng.below(2) == 0 { rng.below(1 << bits) } else { (1 << bits) + rng.below(5) - 2 }
+      count = size * [1, -1][rng.below(2)]
+      key = [decimal(digits * i128(count), exponent)]
+      tolerance.check_key(key) catch _ { continue }
+      expect tolerance.position(key)[0].to_int() == count
+    }
   }
 }
