@@ -11,7 +11,7 @@ These hold for any mix of plain, relative, circular and stepped components. Each
 3. An inserted reading joins the nearest representative within tolerance, equal distances go to the older one, and I'm told when several were eligible. Each component has a share: its gap divided by its allowance, or 0 where the allowance is 0. Two representatives' shares are compared from largest to smallest, whichever components they came from, and the first difference decides. `insert`, `find`, `eligible`, `regroup` and an ambiguous outcome's list all go by this.
 4. Each accepted reading belongs to exactly one entry, with the key and value that I gave it, until I withdraw it.
 5. A representative never moves unless I regroup, and a reading never changes entry unless I move it or regroup. A representative outlives the reading that it came from, and an entry goes only with its last reading, whether that's withdrawn or moved.
-6. A key is refused if it isn't finite, or if a stepped component's count is above 2^52 in absolute value. A regrouping is refused if its tolerance would refuse a reading that the map holds. A move is refused if the reading or the entry isn't in the map, or if it would break rule 1. A refused call changes nothing.
+6. A key is refused if it isn't finite, or if a stepped component's count is above 2^50 in absolute value. A regrouping is refused if its tolerance would refuse a reading that the map holds. A move is refused if the reading or the entry isn't in the map, or if it would break rule 1. A refused call changes nothing.
 7. Regrouping forgets moves. Taken oldest first, a reading begins an entry if no representative so far is within tolerance, and every other reading joins the nearest of all those representatives, by rule 3. So right after it, every reading is in the entry that looking up its key finds, and was reported as ambiguous exactly when several entries are eligible for it.
 8. An id is never reused, and the smaller of two ids is the older.
 9. No keys, and no order of calls, can make the map panic, short of running out of memory or ids.
@@ -22,6 +22,7 @@ These hold for any mix of plain, relative, circular and stepped components. Each
 14. Circular numbers that are exactly whole periods apart are grouped and ranked alike. So are stepped numbers with the same count.
 15. A moved reading keeps its id, its key and its value.
 16. A move changes no other reading, and no remaining entry's representative.
+17. With a step of at least 1e-300, a decimal that's a whole number of steps is counted as that number, or refused.
 
 ## Other rules
 - Ids count up from 0, and the id of a withdrawn reading or a dissolved entry finds nothing.

@@ -97,7 +97,8 @@ Readings and representatives come back exactly as you gave them, never moved or 
 - Every setting must be finite and not negative. A period and a step must be above 0, and a fraction at most 1.
 - **A floor of 0 lets only zero match zero.** Give a floor if readings may be near 0.
 - **A decimal halfway between steps may round either way,** since the division is in F64. With a step of 0.1, 0.15 counts as 1 and 0.25 as 3.
-- A key is refused, in lookups too, if a count is above 2^52 in absolute value. A regrouping that would give one of the map's readings such a count is refused, and names the oldest of them and its component.
+- **A count can be at most 2^50 (1,125,899,906,842,624) in absolute value.** Up to there, a decimal that's a whole number of steps is counted as that number, if the step is at least 1e-300. A key with a larger count is refused, in lookups too. A regrouping that would give one of the map's readings such a count is refused, and names the oldest of them and its component.
+- Larger whole numbers, such as timestamps in microseconds, can go in a plain component. An F64 holds them exactly up to 2^53.
 
 ## Close and nearest
 - Two keys are **within tolerance** if no component's gap is more than its allowance. A plain limit of 0 asks for equal numbers.
@@ -183,7 +184,7 @@ What each call keeps:
 - Moving a reading to its own entry changes nothing. A reading can always be moved straight back, if its old entry is still there.
 
 What's refused:
-- A key is refused exactly when it has the wrong size, isn't finite or has a count above 2^52 in absolute value.
+- A key is refused exactly when it has the wrong size, isn't finite or has a count above 2^50 in absolute value.
 - A tolerance is refused exactly when it's empty or has a bad setting. `regroup` also refuses one that has the wrong size, or that would refuse one of the map's readings.
 - A move is refused exactly when the reading isn't in the map, the entry isn't, or the reading isn't within tolerance of the entry's representative. Its error is the first of those.
 - A refused call leaves the map as it was, and so does withdrawing a reading that isn't there. But a refused `insert` doesn't hand its value back. If the value can't be copied, check the key with `find` first.
@@ -200,6 +201,7 @@ Every call in the table ends, and none panics, unless it runs out of memory or s
 ### What's only tested
 - Other types of value: records that own memory, and a type that can't be copied. The tests compare the map with a slow model (tests/model.tests).
 - That a circular number's place on the circle is found exactly (kinds.tests).
+- That a decimal that's a whole number of steps is counted as that number, or refused (tolerance.tests).
 - That a whole map gives the same groups and rankings when its components are listed in another order, or its numbers are whole periods apart or have the same counts (tests/nearest.tests). The proofs are about one pair of keys.
 - Which error a refused key or tolerance gives, which component and reading it names, and every error's message.
 - That the tree stays shallow for ordinary keys, and that a lookup reads little of it where groups of keys lie more than a tolerance apart. No speed is proved.

@@ -15,8 +15,9 @@ pub type Kind =
   // the nearest whole number of steps, with halves away from zero.
   | stepped(step: F64, steps: Int)
 
-// This is 2^52, so the difference between two counts is exact.
-const max_count = 4_503_599_627_370_496.0
+// This is 2^50. A decimal, its step and their quotient each round by at most one part in 2^53, so a
+// count of this size is off by about 3/8 at most, and still rounds to the right whole number.
+const max_count = 1_125_899_906_842_624.0
 
 internal fn all_plain(limits: [F64]) -> List<Kind> { limits.map(limit => Kind.plain(limit)) }
 
@@ -172,7 +173,7 @@ pub spec fn is_kind(kind: Kind) -> Bool {
 
 // Only a stepped component refuses a finite number.
 pub spec fn is_countable(kind: Kind, x: F64) -> Bool {
-  if kind is :stepped(step, _) { (x / step).round().abs() <= 4_503_599_627_370_496.0 }
+  if kind is :stepped(step, _) { (x / step).round().abs() <= 1_125_899_906_842_624.0 }
 }
 
 // Whether a key may have this number in a component of this kind.

@@ -20,7 +20,7 @@ pub type ToleranceError =
   | zero_period(Int)
   | zero_step(Int)
   | wrong_size(Sizes)
-  // This is the oldest of the map's readings that has a count above 2^52 under the new tolerance.
+  // This is the oldest of the map's readings that has a count above 2^50 under the new tolerance.
   | count_too_large(reading: ReadingId, component: Int)
 
 pub data Sizes { expected: Int, found: Int }
@@ -34,7 +34,7 @@ KeyError is Shown {
     match self {
       :wrong_size(sizes) => "the key has {sizes}"
       :not_finite(axis) => "component {axis} of the key isn't finite"
-      :count_too_large(axis) => "component {axis} of the key is more than 2^52 steps from 0"
+      :count_too_large(axis) => "component {axis} of the key is more than 2^50 steps from 0"
     }
   }
 }
@@ -50,7 +50,7 @@ ToleranceError is Shown {
       :zero_step(axis) => "component {axis} of the tolerance has a step of 0"
       :wrong_size(sizes) => "the tolerance has {sizes}"
       :count_too_large(reading, axis) => {
-        "component {axis} of reading {reading} would be more than 2^52 steps from 0"
+        "component {axis} of reading {reading} would be more than 2^50 steps from 0"
       }
     }
   }

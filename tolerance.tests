@@ -29,9 +29,9 @@ test "a refusal says what's wrong" {
     == "component 1 of the tolerance has a fraction above 1"
   expect "{ToleranceError.zero_period(1)}" == "component 1 of the tolerance has a period of 0"
   expect "{ToleranceError.zero_step(1)}" == "component 1 of the tolerance has a step of 0"
-  expect "{KeyError.count_too_large(1)}" == "component 1 of the key is more than 2^52 steps from 0"
+  expect "{KeyError.count_too_large(1)}" == "component 1 of the key is more than 2^50 steps from 0"
   expect "{ToleranceError.count_too_large(reading: 2, component: 0)}"
-    == "component 0 of reading 2 would be more than 2^52 steps from 0"
+    == "component 0 of reading 2 would be more than 2^50 steps from 0"
   expect "{ToleranceError.empty}" == "the tolerance has no components"
   expect "{ToleranceError.wrong_size(Sizes { expected: 1, found: 2 })}"
     == "the tolerance has 2 components, not 1"
@@ -106,7 +106,11 @@ test "a decimal that's a whole number of steps is counted as that number, or ref
       size = if rng.below(2) == 0 { rng.below(1 << bits) } else { (1 << bits) + rng.below(5) - 2 }
       count = size * [1, -1][rng.below(2)]
       key = [decimal(digits * i128(count), exponent)]
-      tolerance.check_key(key) catch _ { continue }
+      tolerance.check_key(key) catch _ {
+        expect count.abs() > 1 << 50
+        continue
+      }
+
       expect tolerance.position(key)[0].to_int() == count
     }
   }

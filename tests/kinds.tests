@@ -105,11 +105,11 @@ test "shares are compared whatever their kinds" {
   expect map.eligible([10.0, 1.0, 0.4]) == [1, 0]
 }
 
-test "a count above 2^52 is refused, and uses up no id" {
+test "a count above 2^50 is refused, and uses up no id" {
   var map = map_of(:stepped(step: 1.0, steps: 1))
-  expect put(edit map, 4_503_599_627_370_496.0) == (0, :created)
-  expect put(edit map, -4_503_599_627_370_496.0) == (1, :created)
-  key = each(4_503_599_627_370_497.0, -4_503_599_627_370_497.0)
+  expect put(edit map, 1_125_899_906_842_624.0) == (0, :created)
+  expect put(edit map, -1_125_899_906_842_624.0) == (1, :created)
+  key = each(1_125_899_906_842_625.0, -1_125_899_906_842_625.0)
   expect map.insert([key], 0) fails :count_too_large(0)
   expect map.find([key]) fails :count_too_large(0)
   expect map.eligible([key]) fails :count_too_large(0)

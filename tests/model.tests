@@ -47,7 +47,7 @@ fn gap_and_allowance(kind: Kind, x: F64, y: F64) -> (F64, F64) {
 
 fn find_uncountable(tolerance: [Kind], key: [F64]) -> Int? {
   for axis, kind in tolerance {
-    if kind is :stepped(step, _) and (key[axis] / step).round().abs() > F64(1 << 52) { return axis }
+    if kind is :stepped(step, _) and (key[axis] / step).round().abs() > F64(1 << 50) { return axis }
   }
 
   none
