@@ -13,7 +13,7 @@ These hold for any mix of plain, relative, circular and stepped components. Each
 5. A representative never moves unless I regroup, and a reading never changes entry unless I move it or regroup. A representative outlives the reading that it came from, and an entry goes only with its last reading, whether that's withdrawn or moved.
 6. A key is refused if it isn't finite, or if a stepped component's count is above 2^50 in absolute value. A regrouping is refused if its tolerance would refuse a reading that the map holds. A move is refused if the reading or the entry isn't in the map, or if it would break rule 1. A refused call changes nothing.
 7. Regrouping forgets moves. Taken oldest first, a reading begins an entry if no representative so far is within tolerance, and every other reading joins the nearest of all those representatives, by rule 3. So right after it, every reading is in the entry that looking up its key finds, and was reported as ambiguous exactly when several entries are eligible for it.
-8. An id is never reused, and the smaller of two ids is the older.
+8. A map never reuses an id, and the smaller of two ids is the older.
 9. No keys, and no order of calls, can make the map panic, short of running out of memory or ids.
 10. Unless I move it there, a reading never joins a representative when another eligible one is as near in every component and nearer in one, by their shares.
 11. Age decides only between representatives whose shares, taken largest first, are all equal.

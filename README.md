@@ -50,6 +50,8 @@ A key that has the wrong number of components, isn't finite, or has too large a 
 
 **An id means something only in its own map.** Ids are plain counts and aren't tagged, so withdrawing another map's id removes whichever reading has that number.
 
+**A copy is another map,** which shares only the ids that were given out before it was made. So if you go back to a saved copy, throw away the ids that you got since. With limit 2, insert 0, save a copy, and insert 50. Restore the copy and insert 90, and it gets the id that 50 had. Withdrawing by that id now removes 90.
+
 ## Kinds of tolerance
 Each kind gives two numbers a *gap* and an *allowance*.
 
@@ -162,7 +164,7 @@ All of this holds for any mix of kinds, and what's said of `regroup` goes for `r
 After any inserts, withdrawals, moves and regroupings:
 - Every reading lies within tolerance of its representative, and no two representatives lie within tolerance of each other.
 - Each reading in the map belongs to exactly one entry, and no entry is empty.
-- No id is used twice, and a later reading or entry has a larger id. Once a reading or an entry has gone, its id never finds anything again.
+- One map never uses an id twice, and a later reading or entry has a larger id. Once a reading or an entry has gone, its id never finds anything in that map again. A copy is another map.
 - `entry_ids` and `reading_ids` list each id once, oldest first, and the counts agree with them. `readings_of` and an entry's `readings()` list exactly that entry's readings, oldest first, and its `size()` counts them.
 
 Where a reading goes:

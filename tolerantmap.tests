@@ -145,6 +145,15 @@ test "withdrawing another map's id removes whichever reading has that number" {
   expect map.withdraw(other.insert([9.0], 9).reading) == Reading { key: [0.0], value: 0, entry: 0 }
 }
 
+test "a copy is another map, which shares only the ids from before it was made" {
+  var map = map_of(2.0, [0.0])
+  saved = copy map
+  kept = map.insert([50.0], 1).reading
+  map = saved
+  expect map.insert([90.0], 2).reading == kept
+  expect map.withdraw(kept)?.key == [90.0] and map.reading(0)?.key == [0.0]
+}
+
 test "a representative stays put when the reading that it came from is withdrawn" {
   var map = map_of(1.0, [0.0, -1.0, 1.0])
   _ = map.withdraw(0)
