@@ -109,6 +109,7 @@ Readings and representatives come back exactly as you gave them, never moved or 
 - Gaps and shares are worked out in F64, as `is_near` is. So 1.1 is not within a plain 0.1 of 1.0, since those floats differ by 0.10000000000000009. Leave a little room if a gap may equal the allowance.
 - Nor is a tie in decimals always a tie in F64. With a limit of 0.25, a key of 0.3 is nearer to 0.1 than to 0.5, whichever is older.
 - A stepped component cures both the missed neighbors and the ties, since counts are subtracted exactly. With a step of 0.1, 1.0 and 1.1 count as 10 and 11, which are 1 step apart. And 0.3 counts as 3, which is equally near to 1 and 5, so it joins the older.
+- **A circular component can't be stepped too.** With period 360 and limit 0.1, 0 and 359.9 make two entries. Leave a little room, as with a limit of 0.1001, or round your keys to whole units, such as tenths with period 3600 and limit 1.
 
 ## Inserting and regrouping
 **An insert reports only the entries that are there at the time,** and never moves an earlier reading. With limit 2, insert 0, 1.9 and 2.1. The 1.9 joins 0 and isn't ambiguous, and it stays there when 2.1 begins a nearer entry.

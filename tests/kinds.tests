@@ -57,6 +57,20 @@ test "a circular limit may be half the period" {
   expect map.insert([0.0, 180.0], 0).outcome == :joined
 }
 
+test "a decimal gap that's missed on a circle is met with a little room, or in whole units" {
+  var map = map_of(:circular(period: 360.0, limit: 0.1))
+  expect put(edit map, 0.0) == (0, :created)
+  expect put(edit map, 359.9) == (1, :created)
+
+  map = map_of(:circular(period: 360.0, limit: 0.1001))
+  expect put(edit map, 0.0) == (0, :created)
+  expect put(edit map, 359.9) == (0, :joined)
+
+  map = map_of(:circular(period: 3600.0, limit: 1.0))
+  expect put(edit map, 0.0) == (0, :created)
+  expect put(edit map, 3599.0) == (0, :joined)
+}
+
 test "stepped numbers are compared by their counts" {
   var map = map_of(:stepped(step: 0.1, steps: 1))
   expect put(edit map, 1.0) == (0, :created)
