@@ -210,8 +210,12 @@ Every call in the table ends, and none panics, unless it runs out of memory or s
 - That the tree stays shallow for ordinary keys, and that a lookup reads little of it where groups of keys lie more than a tolerance apart. No speed is proved.
 - That a new project can add the package, release the first and last examples above, and run all three (test/importer.sh).
 
-## Speed
-Representatives are kept in a k-d tree that rebalances itself. In test/benchmark.stet, with up to a million readings of 1 to 16 components, an insert takes about 0.1 to 10 µs on average and a lookup up to about 1.5 µs. Now and then one insert or withdrawal rebuilds the whole tree, which takes about 0.3 s for a million entries.
+## Speed and memory
+Representatives are kept in a k-d tree that rebalances itself. In test/benchmark.stet, with up to a million readings of 1 to 16 components, an insert takes about 0.1 to 10 µs on average and a lookup up to about 1.5 µs.
+
+**A million entries of three components take about 410 MB,** with one reading each and Ints as values, and eight million take 3.1 GB. A regrouping nearly doubles that while it runs.
+
+**The longest pause grows with the map.** Now and then one insert or withdrawal rebuilds the whole tree. The slowest insert took about 0.4 s on the way to a million entries, and 5 s on the way to eight million.
 
 In test/benchmark_kinds.stet, a million relative, circular or stepped readings go in within about 1 to 2.5 s, also when they crowd the place where a circle closes or span twenty powers of ten. Two things cost more:
 - Many circular components, each with some readings at that place and some elsewhere. An insert takes about 5 µs with 8 of them, and 25 µs with 16.
