@@ -33,7 +33,7 @@ These hold for any mix of plain, relative, circular and stepped components. Each
 - Regrouping checks the tolerance's settings, then its size, and then the readings. A representative whose reading was withdrawn can't cause a refusal.
 - A move checks the reading, then the entry, and then the tolerance. It goes by the entries that are there now, so the entry needn't have been eligible, or have existed, when the reading was inserted.
 - A move should cost about what a withdrawal does, however many readings the two entries hold.
-- A regrouping may take up to about twice as long as inserting the same readings.
+- A regrouping may take up to about twice as long as inserting the same readings, except with the slow keys below.
 - The two slow kinds of key that README.md names need only be correct.
 - Inserting the same key and value twice makes two readings.
 - Regrouping can't change the number of components, even in an empty map. Under the same tolerance it can still change the groups, since it forgets moves, and representatives whose readings were withdrawn.

@@ -223,8 +223,10 @@ In test/benchmark_kinds.stet, a million relative, circular or stepped readings g
 
 In test/benchmark_moves.stet, a move takes about 0.3 µs and a withdrawal about 0.2 µs, with a million readings in the two entries. A move doesn't search the tree, but does compare the key with one representative, so it costs more for very wide keys and for the huge circular numbers above.
 
+In these benchmarks, a regrouping takes up to about twice as long as inserting the same readings, since each reading that doesn't begin an entry is looked up again among all the representatives.
+
 When two eligible representatives tie in their largest share, the shares of all the eligible ones are sorted. With two or three components that costs little. Otherwise it adds about 0.2 µs for each eligible entry with 16 components, and 3 µs with 256.
 
 Two kinds of key are much slower:
-- **Many components, each spread evenly over only a few tolerances.** A lookup then compares much of the map, so filling it can take time that grows with the square of its size. With 16 components that span 4 tolerances, a lookup among 170,000 entries takes about 200 µs. With 32 that span 2, one among 14,000 takes about 450 µs.
+- **Many components, each spread evenly over only a few tolerances.** A lookup then compares much of the map, so filling it can take time that grows with the square of its size. With 16 components that span 4 tolerances, a lookup among 170,000 entries takes about 200 µs. With 32 that span 2, one among 14,000 takes about 450 µs. A regrouping pays that even for readings that were quick to insert, because they came while the map was small. With 16 components, 100,000 in the middle and then 20,000 spread over 4 tolerances took a minute.
 - **Keys that each stand out in a different component.** An insert takes about 3 ms among 1,000 of them. Beyond that the tree stops growing deeper, and a lookup may compare the rest one by one.
