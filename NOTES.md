@@ -1,8 +1,5 @@
 # Notes
 
-## Open question
-**Should a reading be movable to an entry that it isn't within tolerance of?** The ticket for moves says "whether or not it's the nearest", and lists only a missing reading or entry as refusals. But SPEC.md has every reading within tolerance of its representative (rule 1), and a move can't shift a representative. So such a move is refused, as `:out_of_tolerance`. It follows that the reading that began an entry can't be moved out of it (rule 2). Allowing these moves would mean giving up rule 1 for moved readings.
-
 ## Rules that must always hold
 These hold for any mix of plain, relative, circular and stepped components. Each kind gives two numbers a gap and an allowance, and they're within tolerance if the gap is at most the allowance.
 
