@@ -356,7 +356,6 @@ fn TolerantMap.choose_representatives(
   // The ids carry on, so that one from before can't find an unrelated entry.
   var chosen = Grouping.new(tolerance, @grouping.next_id), begun = List<EntryId?>()
   for at, id in ids {
-    invariant identical(chosen.tolerance, old tolerance)
     invariant begun.size == at and chosen.is_begun_by(keys[..at], begun, @grouping.next_id)
     invariant chosen.holds_only(ids[..at], begun)
 

@@ -89,8 +89,6 @@ pub proof fn one_more_placed(
   claim now.has_placed(keys, begun, placements + [placement])
   claim now.is_eligible(placement.entry, keys[done])
 
-  prove entry_begun(placement) == begun[done]
-  prove now.keeps_representatives(was, Int(was.next_id))
   prove every at, key in keys {
     now.is_apart(key, id_after(begun[..at], first_id))
       == was.is_apart(key, id_after(begun[..at], first_id))
@@ -118,10 +116,6 @@ proof fn still_apart(was: Grouping, now: Grouping, key: [F64], next_id: Int) {
   require now.keeps_representatives(was, next_id)
 
   claim now.is_apart(key, next_id) == was.is_apart(key, next_id)
-
-  prove every id: EntryId {
-    now.was_eligible(id, key, next_id) == was.was_eligible(id, key, next_id)
-  }
 }
 
 proof fn still_called_for(
@@ -159,10 +153,6 @@ pub proof fn placed_as_ranked(
       within_itself(grouping.tolerance.kinds, keys[at])
     }
 
-    prove every id: EntryId {
-      grouping.is_eligible(id, keys[at]) == (id == placement.entry)
-    }
-
     only_one_ranking(grouping, [placement.entry], ranked, keys[at])
   }
 }
@@ -181,8 +171,9 @@ proof fn only_one_ranking(grouping: Grouping, a: [EntryId], b: [EntryId], key: [
   claim a == b
 
   if a.size > 0 {
-    prove a.has(b[0]) and b.has(a[0])
     prove not (grouping.beats(a[0], b[0], key) and grouping.beats(b[0], a[0], key))
+
+    // If their first entries differed, each would come later in the other list, and be beaten.
     prove a[0] == b[0]
     only_one_ranking(grouping, a[1..], b[1..], key)
   }
