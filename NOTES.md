@@ -1,5 +1,8 @@
 # Notes
 
+## Open question
+**Does "about twice as long" have to hold for the slow keys too?** A regrouping has to look each reading up among all the representatives. With many components spread over few tolerances, that's far slower than inserting was, if most readings came while the map was small. README.md's example takes a minute, where inserting takes about half a second. I took the rule that such keys need only be correct to cover this.
+
 ## Rules that must always hold
 These hold for any mix of plain, relative, circular and stepped components. Each kind gives two numbers a gap and an allowance, and they're within tolerance if the gap is at most the allowance.
 
@@ -33,5 +36,5 @@ These hold for any mix of plain, relative, circular and stepped components. Each
 - A regrouping may take up to about twice as long as inserting the same readings, except with the slow keys below.
 - The two slow kinds of key that README.md names need only be correct.
 - Inserting the same key and value twice makes two readings.
-- Regrouping can't change the number of components, even in an empty map. Under the same tolerance it can still change the groups, since it forgets moves, and representatives whose readings were withdrawn.
+- Regrouping can't change the number of components, even in an empty map.
 - 0.0 and -0.0 are equal as components, and each is kept as it was given.

@@ -118,7 +118,7 @@ Regrouping under the same tolerance, by `map.regroup_with_kinds(map.tolerance())
 1. Taken oldest first, a reading begins an entry if no representative so far is within tolerance. Its outcome is `:created`.
 2. Every other reading joins the nearest of all those representatives that are within tolerance, even one that a later reading began. It's `:ambiguous` exactly when there are several.
 
-So an entry's oldest reading needn't be the one that began it.
+So an entry's oldest reading needn't be the one that began it. Even under the same tolerance, regrouping forgets moves, and representatives whose readings were withdrawn.
 
 ## Moving a reading
 When several entries were eligible, you may learn later that the reading belongs to another of them.
