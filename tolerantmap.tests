@@ -140,6 +140,14 @@ test "a withdrawn reading is handed back once" {
   expect map.readings_of(0).map(reading => reading.value) == [0, 2, 3]
 }
 
+test "the same key and value twice make two readings, which are withdrawn separately" {
+  var map = TolerantMap<Text>.new([0.0])
+  expect map.insert([7.0], "same") == Placement { reading: 0, entry: 0, outcome: :created }
+  expect map.insert([7.0], "same") == Placement { reading: 1, entry: 0, outcome: :joined }
+  _ = map.withdraw(0)
+  expect map.entry(0)?.readings() == [1] and map.entry_count() == 1 and map.reading_count() == 1
+}
+
 test "withdrawing another map's id removes whichever reading has that number" {
   var map = map_of(1.0, [0.0]), other = map_of(1.0, [])
   expect map.withdraw(other.insert([9.0], 9).reading) == Reading { key: [0.0], value: 0, entry: 0 }

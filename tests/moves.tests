@@ -82,6 +82,14 @@ test "a circular reading moves round the circle, and keeps its key" {
   expect map.reading(2) == Reading { key: [720.0], value: "c", entry: 1 }
 }
 
+test "a stepped reading can move as far as its count allows" {
+  var map = map_of([1.0, 1.2], :stepped(step: 0.1, steps: 1))
+  expect map.insert([1.06], "c") == Placement { reading: 2, entry: 0, outcome: :ambiguous([0, 1]) }
+  expect map.insert([1.04], "d") == Placement { reading: 3, entry: 0, outcome: :joined }
+  expect map.move(2, 1) == 0
+  expect map.move(3, 1) fails :out_of_tolerance(3, 1)
+}
+
 test "a move is refused if the entry's representative is out of tolerance, however slightly" {
   keys = [0.0, 3.0, 1.0, 0.999_999_999]
   var map = map_of(keys)

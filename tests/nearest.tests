@@ -47,6 +47,13 @@ fn share(kind: Kind, x: F64, y: F64) -> F64 {
   if gap == 0.0 { 0.0 } else { gap / allowance }
 }
 
+test "a component that rules nothing out still counts toward nearest" {
+  var map = TolerantMap<Int>.new_with_kinds([:plain(1.0), :circular(period: 360.0, limit: 720.0)])
+  for key in [[0.0, 0.0], [2.0, 170.0]] { _ = map.insert(key, 0) }
+  expect map.insert([1.0, 160.0], 0)
+    == Placement { reading: 2, entry: 1, outcome: :ambiguous([1, 0]) }
+}
+
 test "a reading never passes over a representative that's as near everywhere and nearer somewhere" (
   limits: [Limit; 3],
   seed: Int,

@@ -69,3 +69,34 @@ test "a later representative may be nearer round a circle, and the reading keeps
     == [(0, 3, :created), (1, 4, :ambiguous([4, 3])), (2, 4, :created)]
   expect map.reading(1)?.key == [719.75]
 }
+
+test "regrouping an emptied map changes its tolerance, and its ids carry on" {
+  var map = map_of(1.0, [0.0, 5.0])
+  for id in map.reading_ids() { _ = map.withdraw(id) }
+  expect map.regroup([2.0]) == []
+  expect map.insert([0.0], 2) == Placement { reading: 2, entry: 2, outcome: :created }
+  expect map.insert([2.0], 3) == Placement { reading: 3, entry: 2, outcome: :joined }
+}
+
+test "a refused regrouping keeps a move, and uses up no id" {
+  var map = map_of(2.0, [0.0, 3.0, 1.0])
+  _ = map.move(2, 1)
+  expect map.regroup_with_kinds([:stepped(step: 1e-300, steps: 0)]) fails :count_too_large(1, 0)
+  expect map.entry(1)?.readings() == [1, 2]
+  expect map.insert([10.0], 3) == Placement { reading: 3, entry: 2, outcome: :created }
+}
+
+test "regrouping forgets a representative that only a moved reading kept" {
+  var map = map_of(2.0, [0.0, 3.0, 1.0])
+  _ = map.move(2, 1)
+  _ = map.withdraw(1)
+  expect map.entry(1)?.representative == [3.0] and map.entry(1)?.readings() == [2]
+  expect map.insert([4.5], 3) == Placement { reading: 3, entry: 1, outcome: :joined }
+  expect rows(map.regroup([2.0])) == [(0, 2, :created), (2, 2, :joined), (3, 3, :created)]
+}
+
+test "a later representative may be nearer by having a larger relative allowance" {
+  var map = map_of(0.0, [8.0, 10.0, 12.0])
+  expect rows(map.regroup_with_kinds([:relative(fraction: 0.25, floor: 0.0)]))
+    == [(0, 3, :created), (1, 4, :ambiguous([4, 3])), (2, 4, :created)]
+}
