@@ -312,6 +312,13 @@ pub spec fn Grouping.is_apart(self, key: [F64], next_id: Int) -> Bool {
   every id: EntryId { not @was_eligible(id, key, next_id) }
 }
 
+// Whether the tolerance is as it was, and so is the representative of every id below `next_id`.
+spec fn Grouping.keeps_representatives(self, was: Grouping, next_id: Int) -> Bool {
+  identical(@tolerance, was.tolerance) and every id: EntryId {
+    if Int(id) < next_id { identical(@representative(id), was.representative(id)) }
+  }
+}
+
 // Whether the only change to a grouping is a new entry, which this reading began.
 pub spec fn Grouping.has_begun(
   self,
@@ -364,17 +371,17 @@ pub spec fn Grouping.is_begun_by(
   begun.size == keys.size
     and Int(@next_id) == id_after(begun, first_id)
     and (every id, _ in @entries { id >= first_id })
-    and every at, own in begun {
+    and every at, entry_begun in begun {
       next_id = id_after(begun[..at], first_id)
-      @is_apart(keys[at], next_id) == (own is not none)
-        and if own is some(entry) {
+      @is_apart(keys[at], next_id) == (entry_begun is not none)
+        and if entry_begun is some(entry) {
           Int(entry) == next_id and identical(@representative(entry), some(keys[at]))
         }
     }
 }
 
 spec fn id_after(begun: [EntryId?], first_id: EntryId) -> Int {
-  Int(first_id) + begun.count(own => own is not none)
+  Int(first_id) + begun.count(entry_begun => entry_begun is not none)
 }
 
 // Whether this grouping and these placements are what comes of regrouping some keys. A key that
@@ -385,13 +392,50 @@ pub spec fn Grouping.comes_from(
   placements: [Placement],
   first_id: EntryId,
 ) -> Bool {
-  @is_begun_by(keys, placements.map(entry_begun), first_id) and every at, placement in placements {
+  begun = placements.map(placement => placement.entry_begun())
+  @is_begun_by(keys, begun, first_id) and every at, placement in placements {
     placement.outcome is :created or @calls_for(placement, keys[at], Int(@next_id))
   }
 }
 
-pub spec fn entry_begun(placement: Placement) -> EntryId? {
-  if placement.outcome is :created { some(placement.entry) } else { none }
+pub spec fn Placement.entry_begun(self) -> EntryId? {
+  if @outcome is :created { some(@entry) } else { none }
+}
+
+// Whether each of some readings is in just the entry that it began, if any, and no other is placed.
+pub spec fn Grouping.holds_only(self, readings: [ReadingId], begun: [EntryId?]) -> Bool {
+  readings.size == begun.size and every entry: EntryId {
+    (every at, reading in readings { @holds(entry, reading) == (begun[at] == entry) })
+      and every reading: ReadingId {
+        if @holds(entry, reading) { readings.has(reading) }
+      }
+  }
+}
+
+// Whether the first keys have been placed as a regrouping should place them.
+pub spec fn Grouping.has_placed(
+  self,
+  keys: [List<F64>],
+  begun: [EntryId?],
+  placements: [Placement],
+) -> Bool {
+  placements.size <= keys.size
+    and placements.size <= begun.size
+    and every at, placement in placements {
+      placement.entry_begun() == begun[at]
+        and (placement.outcome is :created or @calls_for(placement, keys[at], Int(@next_id)))
+    }
+}
+
+// Whether a placement is in the first of some entries, and is ambiguous with them if they're
+// several.
+pub spec fn Placement.reports(self, ranked: [EntryId]) -> Bool {
+  ranked.first() == @entry
+    and if @outcome is :ambiguous(ids) {
+      ranked.size > 1 and ids == ranked
+    } else {
+      ranked.size == 1
+    }
 }
 
 // If any other representative is within a regrouped key's reach, it ranks lower, and it's reported.

@@ -11,7 +11,7 @@ pub module
 // claims for the guards in its generic code.
 must only panic explicitly
 
-import ./grouping { Grouping, entry_begun, next_number, one_more_offered, one_more_placed }
+import ./grouping { Grouping, next_number, one_more_may_begin, one_more_placed }
 import ./ids
 import ./kinds { all_plain, is_setting }
 import ./tolerance { Tolerance, are_plain, is_first_uncountable, is_key, is_tolerance }
@@ -268,8 +268,6 @@ pub fn TolerantMap.regroup(edit self, tolerance: [F64]) -> List<Placement> fails
 // It returns where each went, oldest first. Readings keep their ids, and the entries get new ones.
 pub fn TolerantMap.regroup_with_kinds(edit self, tolerance: [Kind]) -> List<Placement>
     fails ToleranceError {
-  spec keys = (old self).keys_oldest_first()
-
   claim succeeds
     == (is_tolerance(tolerance)
       and tolerance.size == (old self).tolerance().size
@@ -285,90 +283,8 @@ pub fn TolerantMap.regroup_with_kinds(edit self, tolerance: [Kind]) -> List<Plac
   if @oldest_uncountable(checked) is some((id, axis)) { fail :count_too_large(id, axis) }
 
   ids = @reading_ids()
-  var (regrouped, begun) = @choose_representatives(checked, ids)
-  var placements = List<Placement>()
-  spec chosen = regrouped
-  for at, id in ids {
-    invariant identical(regrouped.tolerance.kinds, tolerance)
-      and regrouped.next_id >= @grouping.next_id
-    invariant placements.size == at
-      and regrouped.is_begun_by(keys, begun, @grouping.next_id)
-      and regrouped.has_placed(keys, begun, placements)
-    invariant every i, placement in placements {
-      placement.reading == ids[i] and @readings.get(ids[i])?.entry == placement.entry
-    }
-
-    invariant identical(@grouping, old @grouping) and @next_id == old @next_id
-    invariant have_same_contents(@readings, old @readings)
-    invariant every other, reading in @readings {
-      if ids[..at].has(other) { regrouped.is_eligible(reading.entry, reading.key) }
-    }
-
-    invariant every entry: EntryId {
-      every other: ReadingId {
-        regrouped.holds(entry, other)
-          == if ids[..at].has(other) {
-            @readings.get(other) is some(reading) and reading.entry == entry
-          } else {
-            chosen.holds(entry, other)
-          }
-      }
-    }
-
-    edit reading = @readings.get(id) else panic("a listed reading is in the map")
-    own = begun.get(at) else panic("every reading had its turn to begin an entry")
-    spec before = regrouped
-    prove identical(reading.key, keys[at])
-    prove not ids[..at].has(id)
-    prove every entry: EntryId { chosen.holds(entry, id) == (own == entry) }
-    placement = if own is some(entry) {
-      Placement { reading: id, entry, outcome: :created }
-    } else {
-      regrouped.place(id, reading.key)
-    }
-
-    proof one_more_placed(before, regrouped, keys, begun, @grouping.next_id, placements, placement)
-    reading.entry = placement.entry
-    placements.push(placement)
-  }
-
-  prove placements.map(entry_begun) == begun
-  @grouping = regrouped
-  placements
-}
-
-// Returns a new grouping that has only the readings which begin entries, and the entry that each
-// reading began, if any.
-fn TolerantMap.choose_representatives(
-  self,
-  take tolerance: Tolerance,
-  ids: [ReadingId],
-) -> (Grouping, List<EntryId?>) {
-  spec keys = @keys_oldest_first()
-
-  proved require ids == @reading_ids()
-  proved require every _, reading in @readings { is_key(tolerance.kinds, reading.key) }
-
-  claim identical(result.0.tolerance, old tolerance)
-  claim result.0.is_begun_by(keys, result.1, @grouping.next_id)
-  claim result.0.holds_only(ids, result.1)
-
-  // The ids carry on, so that one from before can't find an unrelated entry.
-  var chosen = Grouping.new(tolerance, @grouping.next_id), begun = List<EntryId?>()
-  for at, id in ids {
-    invariant begun.size == at and chosen.is_begun_by(keys[..at], begun, @grouping.next_id)
-    invariant chosen.holds_only(ids[..at], begun)
-
-    reading = @readings.get(id) else panic("a listed reading is in the map")
-    spec before = chosen
-    own = chosen.begin_if_apart(id, reading.key)
-    prove identical(reading.key, keys[at])
-    prove not ids[..at].has(id)
-    proof one_more_offered(before, chosen, keys, begun, @grouping.next_id, id, own)
-    begun.push(own)
-  }
-
-  (chosen, begun)
+  (regrouped, begun) = @begin_entries(checked, ids)
+  @join_entries(regrouped, ids, begun)
 }
 
 // Returns the oldest reading that a tolerance would refuse, and the component that's at fault.
@@ -391,6 +307,94 @@ fn TolerantMap.oldest_uncountable(self, tolerance: Tolerance) -> (ReadingId, Int
   }
 
   oldest
+}
+
+// The first step of a regrouping. It returns a new grouping that has only the readings which begin
+// entries, and the entry that each reading began, if any.
+fn TolerantMap.begin_entries(
+  self,
+  take tolerance: Tolerance,
+  ids: [ReadingId],
+) -> (Grouping, List<EntryId?>) {
+  spec keys = @keys_oldest_first()
+
+  proved require ids == @reading_ids()
+  proved require every _, reading in @readings { is_key(tolerance.kinds, reading.key) }
+
+  claim identical(result.0.tolerance, old tolerance)
+  claim result.0.is_begun_by(keys, result.1, @grouping.next_id)
+  claim result.0.holds_only(ids, result.1)
+
+  // The ids carry on, so that one from before can't find an unrelated entry.
+  var regrouped = Grouping.new(tolerance, @grouping.next_id), begun = List<EntryId?>()
+  for at, id in ids {
+    invariant begun.size == at and regrouped.is_begun_by(keys[..at], begun, @grouping.next_id)
+    invariant regrouped.holds_only(ids[..at], begun)
+
+    reading = @readings.get(id) else panic("a listed reading is in the map")
+    spec before = regrouped
+    entry_begun = regrouped.begin_if_apart(id, reading.key)
+    prove identical(reading.key, keys[at])
+    prove not ids[..at].has(id)
+    proof one_more_may_begin(before, regrouped, keys, begun, @grouping.next_id, id, entry_begun)
+    begun.push(entry_begun)
+  }
+
+  (regrouped, begun)
+}
+
+// The second step. Each reading that began no entry joins the nearest, and the new grouping then
+// replaces the map's. It returns where every reading went.
+fn TolerantMap.join_entries(
+  edit self,
+  take regrouped: Grouping,
+  ids: [ReadingId],
+  begun: [EntryId?],
+) -> List<Placement> {
+  spec keys = (old self).keys_oldest_first()
+
+  proved require ids == @reading_ids()
+  proved require every _, reading in @readings { is_key(regrouped.tolerance.kinds, reading.key) }
+  proved require regrouped.is_begun_by(@keys_oldest_first(), begun, @grouping.next_id)
+  proved require regrouped.holds_only(ids, begun)
+
+  claim identical(@grouping.tolerance, old regrouped.tolerance)
+  claim have_same_contents(@readings, old @readings) and @next_id == old @next_id
+  claim @is_regrouping_of(old self, result)
+
+  var placements = List<Placement>()
+  for at, id in ids {
+    invariant identical(@grouping, old @grouping) and @next_id == old @next_id
+    invariant have_same_contents(@readings, old @readings)
+    invariant identical(regrouped.tolerance, old regrouped.tolerance)
+      and regrouped.is_begun_by(keys, begun, @grouping.next_id)
+    invariant placements.size == at and regrouped.has_placed(keys, begun, placements)
+    invariant lists_entries(placements, ids, @readings)
+    invariant holds_as_named(regrouped, old regrouped, ids[..at], @readings)
+    invariant every other, reading in @readings {
+      if ids[..at].has(other) { regrouped.is_eligible(reading.entry, reading.key) }
+    }
+
+    edit reading = @readings.get(id) else panic("a listed reading is in the map")
+    entry_begun = begun.get(at) else panic("every reading had its turn to begin an entry")
+    spec before = regrouped
+    prove identical(reading.key, keys[at])
+    prove not ids[..at].has(id)
+    prove every entry: EntryId { (old regrouped).holds(entry, id) == (entry_begun == entry) }
+    placement = if entry_begun is some(entry) {
+      Placement { reading: id, entry, outcome: :created }
+    } else {
+      regrouped.place(id, reading.key)
+    }
+
+    proof one_more_placed(before, regrouped, keys, begun, @grouping.next_id, placements, placement)
+    reading.entry = placement.entry
+    placements.push(placement)
+  }
+
+  prove placements.map(placement => placement.entry_begun()) == begun
+  @grouping = regrouped
+  placements
 }
 
 // Returns the entry that a reading with this key would join, or none if it would begin a new one.
@@ -506,13 +510,40 @@ internal spec fn TolerantMap.keys_oldest_first(self) -> [List<F64>] {
 spec fn TolerantMap.is_regrouping_of(self, was: TolerantMap<V>, placements: [Placement]) -> Bool {
   // The readings begin entries oldest first, and each of the rest joins the nearest of them all.
   @grouping.comes_from(was.keys_oldest_first(), placements, was.grouping.next_id)
-    // The list says where each reading now is.
-    and (every at, placement in placements {
-      placement.reading == was.reading_ids()[at]
-        and @reading(placement.reading)?.entry == placement.entry
-    })
+    and lists_entries(placements, was.reading_ids(), @readings)
     // No entry's id from before finds anything.
     and every id, _ in @grouping.entries { id >= was.grouping.next_id }
+}
+
+// Whether some placements are those of the first of these readings, and say where each now is.
+spec fn lists_entries<V: Owned>(
+  placements: [Placement],
+  ids: [ReadingId],
+  readings: Map<ReadingId, Reading<V>>,
+) -> Bool {
+  placements.size <= ids.size and every at, placement in placements {
+    placement.reading == ids[at] and readings.get(ids[at])?.entry == placement.entry
+  }
+}
+
+// Whether a grouping has each of some readings in just the entry that the reading names, and has
+// the others where they were.
+spec fn holds_as_named<V: Owned>(
+  now: Grouping,
+  was: Grouping,
+  ids: [ReadingId],
+  readings: Map<ReadingId, Reading<V>>,
+) -> Bool {
+  every entry: EntryId {
+    every id: ReadingId {
+      now.holds(entry, id)
+        == if ids.has(id) {
+          readings.get(id) is some(reading) and reading.entry == entry
+        } else {
+          was.holds(entry, id)
+        }
+    }
+  }
 }
 
 // Whether two maps have the same readings, whichever entries those are in.

@@ -2,29 +2,30 @@
 
 part of grouping
 
-// A new entry leaves the earlier choices of representatives right, since they didn't see it.
-pub proof fn one_more_offered(
+// Whether or not the next key begins an entry, the earlier keys' turns stay right, since they
+// couldn't have seen it.
+pub proof fn one_more_may_begin(
   was: Grouping,
   now: Grouping,
   keys: [List<F64>],
   begun: [EntryId?],
   first_id: EntryId,
   reading: ReadingId,
-  own: EntryId?,
+  entry_begun: EntryId?,
 ) {
   require begun.size < keys.size
 
   spec done = begun.size
 
   require was.is_begun_by(keys[..done], begun, first_id)
-  require (own is not none) == was.is_apart(keys[done], Int(was.next_id))
-  require if own is some(entry) {
+  require (entry_begun is not none) == was.is_apart(keys[done], Int(was.next_id))
+  require if entry_begun is some(entry) {
     now.has_begun(was, entry, reading, keys[done])
   } else {
     identical(now, was)
   }
 
-  claim now.is_begun_by(keys[..done + 1], begun + [own], first_id)
+  claim now.is_begun_by(keys[..done + 1], begun + [entry_begun], first_id)
 
   prove every at in 0..=done {
     now.is_apart(keys[at], id_after(begun[..at], first_id))
@@ -32,31 +33,6 @@ pub proof fn one_more_offered(
   } by {
     still_apart(was, now, keys[at], id_after(begun[..at], first_id))
   }
-}
-
-// Whether each of some readings is in just the entry that it began, if any, and no other is placed.
-pub spec fn Grouping.holds_only(self, readings: [ReadingId], begun: [EntryId?]) -> Bool {
-  readings.size == begun.size and every entry: EntryId {
-    (every at, reading in readings { @holds(entry, reading) == (begun[at] == entry) })
-      and every reading: ReadingId {
-        if @holds(entry, reading) { readings.has(reading) }
-      }
-  }
-}
-
-// Whether the first keys have been placed as a regrouping should place them.
-pub spec fn Grouping.has_placed(
-  self,
-  keys: [List<F64>],
-  begun: [EntryId?],
-  placements: [Placement],
-) -> Bool {
-  placements.size <= keys.size
-    and placements.size <= begun.size
-    and every at, placement in placements {
-      entry_begun(placement) == begun[at]
-        and (placement.outcome is :created or @calls_for(placement, keys[at], Int(@next_id)))
-    }
 }
 
 // A key that began no entry has one to join, so placing it changes no representative.
@@ -84,7 +60,7 @@ pub proof fn one_more_placed(
       }
   }
 
-  claim entry_begun(placement) == begun[done]
+  claim placement.entry_begun() == begun[done]
   claim now.is_begun_by(keys, begun, first_id)
   claim now.has_placed(keys, begun, placements + [placement])
   claim now.is_eligible(placement.entry, keys[done])
@@ -103,13 +79,6 @@ pub proof fn one_more_placed(
   }
 
   if begun[done] is some(entry) { within_itself(now.tolerance.kinds, keys[done]) }
-}
-
-// Whether the tolerance is as it was, and so is the representative of every id below `next_id`.
-spec fn Grouping.keeps_representatives(self, was: Grouping, next_id: Int) -> Bool {
-  identical(@tolerance, was.tolerance) and every id: EntryId {
-    if Int(id) < next_id { identical(@representative(id), was.representative(id)) }
-  }
 }
 
 proof fn still_apart(was: Grouping, now: Grouping, key: [F64], next_id: Int) {
@@ -177,17 +146,6 @@ proof fn only_one_ranking(grouping: Grouping, a: [EntryId], b: [EntryId], key: [
     prove a[0] == b[0]
     only_one_ranking(grouping, a[1..], b[1..], key)
   }
-}
-
-// Whether a placement is in the first of some entries, and is ambiguous with them if they're
-// several.
-pub spec fn Placement.reports(self, ranked: [EntryId]) -> Bool {
-  ranked.first() == @entry
-    and if @outcome is :ambiguous(ids) {
-      ranked.size > 1 and ids == ranked
-    } else {
-      ranked.size == 1
-    }
 }
 
 // A search of the tree gives an id once if its entry is eligible, and otherwise not at all.
