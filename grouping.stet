@@ -76,7 +76,7 @@ pub fn Grouping.new(take tolerance: Tolerance, first_id: EntryId = 0) -> Groupin
 pub fn Grouping.eligible(self, key: [F64]) -> List<EntryId> {
   proved require is_key(@tolerance.kinds, key)
 
-  claim @is_ranking(result, key, Int(@next_id))
+  claim @is_ranking(result, key)
 
   var ids = @within_tolerance(key)
   @sort_best_first(edit ids, key)
@@ -147,7 +147,7 @@ fn Grouping.by_distance(self, ids: [EntryId], key: [F64]) -> List<EntryId> {
 pub fn Grouping.place(edit self, reading: ReadingId, key: [F64]) -> Placement {
   proved require is_key(@tolerance.kinds, key)
 
-  claim result.reading == reading and (old self).calls_for(result, key, Int(old @next_id))
+  claim result.reading == reading and (old self).calls_for(result, key)
   claim @is_eligible(result.entry, key)
   claim if result.outcome is :created { identical(@representative(result.entry), some(key)) }
   claim every id: EntryId {
@@ -179,7 +179,7 @@ pub fn Grouping.place(edit self, reading: ReadingId, key: [F64]) -> Placement {
 pub fn Grouping.begin_if_apart(edit self, reading: ReadingId, key: [F64]) -> EntryId? {
   proved require is_key(@tolerance.kinds, key)
 
-  claim (result is not none) == (old self).is_apart(key, Int(old @next_id))
+  claim (result is not none) == (old self).is_apart(key)
   claim if result is some(entry) {
     @has_begun(old self, entry, reading, key)
   } else {
@@ -190,7 +190,7 @@ pub fn Grouping.begin_if_apart(edit self, reading: ReadingId, key: [F64]) -> Ent
 }
 
 fn Grouping.begin(edit self, reading: ReadingId, key: [F64]) -> EntryId {
-  proved require is_key(@tolerance.kinds, key) and @is_apart(key, Int(@next_id))
+  proved require is_key(@tolerance.kinds, key) and @is_apart(key)
 
   claim @has_begun(old self, result, reading, key)
 
@@ -302,14 +302,9 @@ spec fn Grouping.is_best_first(self, ranked: [EntryId], ids: [EntryId], key: [F6
   }
 }
 
-// Whether an entry is eligible, and had been begun when `next_id` was the next entry's id.
-pub spec fn Grouping.was_eligible(self, id: EntryId, key: [F64], next_id: Int) -> Bool {
-  Int(id) < next_id and @is_eligible(id, key)
-}
-
-// Whether no entry was eligible, when `next_id` was the next entry's id.
-pub spec fn Grouping.is_apart(self, key: [F64], next_id: Int) -> Bool {
-  every id: EntryId { not @was_eligible(id, key, next_id) }
+// Whether no entry is eligible.
+pub spec fn Grouping.is_apart(self, key: [F64]) -> Bool {
+  every id: EntryId { not @is_eligible(id, key) }
 }
 
 // Whether the tolerance is as it was, and so is the representative of every id below `next_id`.
@@ -342,20 +337,20 @@ pub spec fn Grouping.has_begun(
     }
 }
 
-// Whether a list has each entry that was eligible once, and no other, with the best first.
-pub spec fn Grouping.is_ranking(self, ids: [EntryId], key: [F64], next_id: Int) -> Bool {
-  (every id: EntryId { ids.count_of(id) == Int(@was_eligible(id, key, next_id)) })
+// Whether a list has each eligible entry once, and no other, with the best first.
+pub spec fn Grouping.is_ranking(self, ids: [EntryId], key: [F64]) -> Bool {
+  (every id: EntryId { ids.count_of(id) == Int(@is_eligible(id, key)) })
     and every j in 0..ids.size {
       every i in 0..j { @beats(ids[i], ids[j], key) }
     }
 }
 
-// Whether the spec called for this placement of a key, when `next_id` was the next entry's id.
-pub spec fn Grouping.calls_for(self, placement: Placement, key: [F64], next_id: Int) -> Bool {
+// Whether the spec calls for this placement of a key among this grouping's entries.
+pub spec fn Grouping.calls_for(self, placement: Placement, key: [F64]) -> Bool {
   match placement.outcome {
-    :created => Int(placement.entry) == next_id and @is_apart(key, next_id)
-    :joined => every id: EntryId { @was_eligible(id, key, next_id) == (id == placement.entry) }
-    :ambiguous(ids) => ids.size > 1 and ids[0] == placement.entry and @is_ranking(ids, key, next_id)
+    :created => placement.entry == @next_id and @is_apart(key)
+    :joined => every id: EntryId { @is_eligible(id, key) == (id == placement.entry) }
+    :ambiguous(ids) => ids.size > 1 and ids[0] == placement.entry and @is_ranking(ids, key)
   }
 }
 
@@ -373,11 +368,16 @@ pub spec fn Grouping.is_begun_by(
     and (every id, _ in @entries { id >= first_id })
     and every at, entry_begun in begun {
       next_id = id_after(begun[..at], first_id)
-      @is_apart(keys[at], next_id) == (entry_begun is not none)
+      @was_apart(keys[at], next_id) == (entry_begun is not none)
         and if entry_begun is some(entry) {
           Int(entry) == next_id and identical(@representative(entry), some(keys[at]))
         }
     }
+}
+
+// Whether no entry was eligible back when `next_id` was the next entry's id.
+spec fn Grouping.was_apart(self, key: [F64], next_id: Int) -> Bool {
+  every id: EntryId { not (Int(id) < next_id and @is_eligible(id, key)) }
 }
 
 spec fn id_after(begun: [EntryId?], first_id: EntryId) -> Int {
@@ -394,7 +394,7 @@ pub spec fn Grouping.comes_from(
 ) -> Bool {
   begun = placements.map(placement => placement.entry_begun())
   @is_begun_by(keys, begun, first_id) and every at, placement in placements {
-    placement.outcome is :created or @calls_for(placement, keys[at], Int(@next_id))
+    placement.outcome is :created or @calls_for(placement, keys[at])
   }
 }
 
@@ -423,7 +423,7 @@ pub spec fn Grouping.has_placed(
     and placements.size <= begun.size
     and every at, placement in placements {
       placement.entry_begun() == begun[at]
-        and (placement.outcome is :created or @calls_for(placement, keys[at], Int(@next_id)))
+        and (placement.outcome is :created or @calls_for(placement, keys[at]))
     }
 }
 
@@ -458,19 +458,17 @@ pub proof fn no_entry_is_passed_over(
   }
 }
 
-// No entry that a key could have joined dominates the one that it did. `insert` and `regroup` both
-// claim that their placements are called for.
+// No entry that a key could have joined dominates the one that it did. `insert` claims that its
+// placement is called for, and so does `regroup` of each reading that joins an entry. A regrouped
+// reading that begins one has no other within reach, by the law above.
 pub proof fn no_dominating_entry_is_passed_over(
   grouping: Grouping,
   placement: Placement,
   key: [F64],
-  next_id: Int,
 ) {
-  require grouping.calls_for(placement, key, next_id)
+  require grouping.calls_for(placement, key)
 
-  claim every other: EntryId {
-    if Int(other) < next_id { not grouping.dominates(other, placement.entry, key) }
-  } by {
+  claim every other: EntryId { not grouping.dominates(other, placement.entry, key) } by {
     if grouping.dominates(other, placement.entry, key) {
       every_component_counts(
         grouping.tolerance,

@@ -116,9 +116,7 @@ pub fn TolerantMap.new_with_kinds(tolerance: [Kind]) -> TolerantMap<V> fails Tol
 pub fn TolerantMap.insert(edit self, key: [F64], take value: V) -> Placement fails KeyError {
   claim succeeds == is_key((old self).tolerance(), key)
   claim if fails { identical(self, old self) }
-  claim if succeeds {
-    (old @grouping).calls_for(result, key, Int(old @grouping.next_id))
-  }
+  claim if succeeds { (old @grouping).calls_for(result, key) }
 
   // Only a new entry uses up an entry's id.
   claim if succeeds {
@@ -416,7 +414,7 @@ pub fn TolerantMap.find(self, key: [F64]) -> EntryId? fails KeyError {
 // that are equally near, the older comes first.
 pub fn TolerantMap.eligible(self, key: [F64]) -> List<EntryId> fails KeyError {
   claim succeeds == is_key(@tolerance(), key)
-  claim if succeeds { @grouping.is_ranking(result, key, Int(@grouping.next_id)) }
+  claim if succeeds { @grouping.is_ranking(result, key) }
 
   @grouping.tolerance.check_key(key)
   @grouping.eligible(key)

@@ -18,7 +18,7 @@ pub proof fn one_more_may_begin(
   spec done = begun.size
 
   require was.is_begun_by(keys[..done], begun, first_id)
-  require (entry_begun is not none) == was.is_apart(keys[done], Int(was.next_id))
+  require (entry_begun is not none) == was.is_apart(keys[done])
   require if entry_begun is some(entry) {
     now.has_begun(was, entry, reading, keys[done])
   } else {
@@ -28,8 +28,8 @@ pub proof fn one_more_may_begin(
   claim now.is_begun_by(keys[..done + 1], begun + [entry_begun], first_id)
 
   prove every at in 0..=done {
-    now.is_apart(keys[at], id_after(begun[..at], first_id))
-      == was.is_apart(keys[at], id_after(begun[..at], first_id))
+    now.was_apart(keys[at], id_after(begun[..at], first_id))
+      == was.was_apart(keys[at], id_after(begun[..at], first_id))
   } by {
     still_apart(was, now, keys[at], id_after(begun[..at], first_id))
   }
@@ -53,7 +53,7 @@ pub proof fn one_more_placed(
   require if begun[done] is some(entry) {
     identical(now, was) and placement.entry == entry and placement.outcome is :created
   } else {
-    was.calls_for(placement, keys[done], Int(was.next_id))
+    was.calls_for(placement, keys[done])
       and identical(now.tolerance, was.tolerance)
       and if placement.outcome is not :created {
         now.next_id == was.next_id and now.keeps_representatives(was, Int(was.next_id))
@@ -66,16 +66,16 @@ pub proof fn one_more_placed(
   claim now.is_eligible(placement.entry, keys[done])
 
   prove every at, key in keys {
-    now.is_apart(key, id_after(begun[..at], first_id))
-      == was.is_apart(key, id_after(begun[..at], first_id))
+    now.was_apart(key, id_after(begun[..at], first_id))
+      == was.was_apart(key, id_after(begun[..at], first_id))
   } by {
     still_apart(was, now, key, id_after(begun[..at], first_id))
   }
 
   prove every at, each in placements + [placement] {
-    if each.outcome is not :created { now.calls_for(each, keys[at], Int(was.next_id)) }
+    if each.outcome is not :created { now.calls_for(each, keys[at]) }
   } by {
-    still_called_for(was, now, each, keys[at], Int(was.next_id))
+    still_called_for(was, now, each, keys[at])
   }
 
   if begun[done] is some(entry) { within_itself(now.tolerance.kinds, keys[done]) }
@@ -84,19 +84,14 @@ pub proof fn one_more_placed(
 proof fn still_apart(was: Grouping, now: Grouping, key: [F64], next_id: Int) {
   require now.keeps_representatives(was, next_id)
 
-  claim now.is_apart(key, next_id) == was.is_apart(key, next_id)
+  claim now.was_apart(key, next_id) == was.was_apart(key, next_id)
 }
 
-proof fn still_called_for(
-  was: Grouping,
-  now: Grouping,
-  placement: Placement,
-  key: [F64],
-  next_id: Int,
-) {
-  require was.calls_for(placement, key, next_id), now.keeps_representatives(was, next_id)
+proof fn still_called_for(was: Grouping, now: Grouping, placement: Placement, key: [F64]) {
+  require was.calls_for(placement, key)
+  require now.keeps_representatives(was, Int(was.next_id)), now.next_id == was.next_id
 
-  claim now.calls_for(placement, key, next_id)
+  claim now.calls_for(placement, key)
 }
 
 // A regrouped key's placement says what its ranking among all the entries does.
@@ -109,7 +104,7 @@ pub proof fn placed_as_ranked(
   ranked: [EntryId],
 ) {
   require at < keys.size, grouping.comes_from(keys, placements, first_id)
-  require grouping.is_ranking(ranked, keys[at], Int(grouping.next_id))
+  require grouping.is_ranking(ranked, keys[at])
 
   claim placements[at].reports(ranked)
 
