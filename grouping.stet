@@ -150,11 +150,7 @@ pub fn Grouping.place(edit self, reading: ReadingId, key: [F64]) -> Placement {
   claim result.reading == reading and (old self).calls_for(result, key)
   claim @is_eligible(result.entry, key)
   claim if result.outcome is :created { identical(@representative(result.entry), some(key)) }
-  claim every id: EntryId {
-    (id == result.entry and result.outcome is :created)
-      or identical(@representative(id), (old self).representative(id))
-  }
-
+  claim @keeps_entries(old self)
   claim every id: EntryId {
     every member: ReadingId {
       @holds(id, member)
@@ -162,7 +158,6 @@ pub fn Grouping.place(edit self, reading: ReadingId, key: [F64]) -> Placement {
     }
   }
 
-  claim identical(@tolerance, old @tolerance)
   claim Int(@next_id) == Int(old @next_id) + Int(result.outcome is :created)
 
   eligible = @eligible(key)
@@ -219,10 +214,7 @@ pub fn Grouping.remove(edit self, reading: ReadingId, from_entry: EntryId) {
     }
   }
 
-  claim every id, _ in @entries {
-    identical(@representative(id), (old self).representative(id))
-  }
-
+  claim @keeps_representatives(old self)
   claim identical(@tolerance, old @tolerance) and @next_id == old @next_id
 
   edit entry = @entries[from_entry]
@@ -248,10 +240,7 @@ pub fn Grouping.move(edit self, reading: ReadingId, from_entry: EntryId, to_entr
     }
   }
 
-  claim every id, _ in @entries {
-    identical(@representative(id), (old self).representative(id))
-  }
-
+  claim @keeps_representatives(old self)
   claim identical(@tolerance, old @tolerance) and @next_id == old @next_id
 
   @entries[to_entry].members.add(reading)
@@ -307,11 +296,18 @@ pub spec fn Grouping.is_apart(self, key: [F64]) -> Bool {
   every id: EntryId { not @is_eligible(id, key) }
 }
 
-// Whether the tolerance is as it was, and so is the representative of every id below `next_id`.
-spec fn Grouping.keeps_representatives(self, was: Grouping, next_id: Int) -> Bool {
-  identical(@tolerance, was.tolerance) and every id: EntryId {
-    if Int(id) < next_id { identical(@representative(id), was.representative(id)) }
+// Whether no representative has moved. Entries may have gone, and any new one has a new id.
+pub spec fn Grouping.keeps_representatives(self, was: Grouping) -> Bool {
+  @next_id >= was.next_id and every id, _ in @entries {
+    id >= was.next_id or identical(@representative(id), was.representative(id))
   }
+}
+
+// Whether, besides that, no entry has gone and the tolerance is as it was.
+pub spec fn Grouping.keeps_entries(self, was: Grouping) -> Bool {
+  @keeps_representatives(was)
+    and identical(@tolerance, was.tolerance)
+    and every id, _ in was.entries { @entries.has(id) }
 }
 
 // Whether the only change to a grouping is a new entry, which this reading began.
@@ -322,14 +318,11 @@ pub spec fn Grouping.has_begun(
   reading: ReadingId,
   key: [F64],
 ) -> Bool {
-  identical(@tolerance, was.tolerance)
+  @keeps_entries(was)
     and entry == was.next_id
     and Int(@next_id) == Int(entry) + 1
     and identical(@representative(entry), some(key))
     and @is_eligible(entry, key)
-    and (every id: EntryId {
-      id == entry or identical(@representative(id), was.representative(id))
-    })
     and every id: EntryId {
       every member: ReadingId {
         @holds(id, member) == (was.holds(id, member) or (id == entry and member == reading))

@@ -75,12 +75,7 @@ pub type TolerantMap<V: Owned> {
           and identical(now.value, was.value))
     }
   }
-  claim every method {
-    @grouping.next_id >= old @grouping.next_id and every id, _ in @grouping.entries {
-      id >= old @grouping.next_id
-        or identical(@grouping.representative(id), (old @grouping).representative(id))
-    }
-  }
+  claim every method { @grouping.keeps_representatives(old @grouping) }
 
 // Makes an empty map whose components are all plain. `tolerance` has the largest gap that's allowed
 // in each component of a key, where 0 asks for equal numbers.
@@ -149,14 +144,9 @@ pub fn TolerantMap.insert(edit self, key: [F64], take value: V) -> Placement fai
   }
 
   // No representative moves, and a new one is the key itself.
-  claim if succeeds {
-    every id: EntryId {
-      if id == result.entry and result.outcome is :created {
-        identical(@grouping.representative(id), some(key))
-      } else {
-        identical(@grouping.representative(id), (old @grouping).representative(id))
-      }
-    }
+  claim @grouping.keeps_entries(old @grouping)
+  claim if succeeds and result.outcome is :created {
+    identical(@grouping.representative(result.entry), some(key))
   }
 
   claim identical(@tolerance(), (old self).tolerance())
@@ -179,11 +169,7 @@ pub fn TolerantMap.withdraw(edit self, id: ReadingId) -> Reading<V>? {
     other == id or identical(@reading(other), (old self).reading(other))
   }
 
-  // No representative moves.
-  claim every entry, _ in @grouping.entries {
-    identical(@grouping.representative(entry), (old @grouping).representative(entry))
-  }
-
+  claim @grouping.keeps_representatives(old @grouping)
   claim identical(@tolerance(), (old self).tolerance())
   claim @next_id == old @next_id and @grouping.next_id == old @grouping.next_id
 
@@ -226,11 +212,7 @@ pub fn TolerantMap.move(edit self, id: ReadingId, to_entry: EntryId) -> EntryId 
     other == id or identical(@reading(other), (old self).reading(other))
   }
 
-  // No representative moves.
-  claim every entry, _ in @grouping.entries {
-    identical(@grouping.representative(entry), (old @grouping).representative(entry))
-  }
-
+  claim @grouping.keeps_representatives(old @grouping)
   claim identical(@tolerance(), (old self).tolerance())
   claim @next_id == old @next_id and @grouping.next_id == old @grouping.next_id
 

@@ -54,10 +54,8 @@ pub proof fn one_more_placed(
     identical(now, was) and placement.entry == entry and placement.outcome is :created
   } else {
     was.calls_for(placement, keys[done])
-      and identical(now.tolerance, was.tolerance)
-      and if placement.outcome is not :created {
-        now.next_id == was.next_id and now.keeps_representatives(was, Int(was.next_id))
-      }
+      and now.keeps_entries(was)
+      and if placement.outcome is not :created { now.next_id == was.next_id }
   }
 
   claim placement.entry_begun() == begun[done]
@@ -82,14 +80,14 @@ pub proof fn one_more_placed(
 }
 
 proof fn still_apart(was: Grouping, now: Grouping, key: [F64], next_id: Int) {
-  require now.keeps_representatives(was, next_id)
+  require now.keeps_entries(was), next_id <= Int(was.next_id)
 
   claim now.was_apart(key, next_id) == was.was_apart(key, next_id)
 }
 
 proof fn still_called_for(was: Grouping, now: Grouping, placement: Placement, key: [F64]) {
   require was.calls_for(placement, key)
-  require now.keeps_representatives(was, Int(was.next_id)), now.next_id == was.next_id
+  require now.keeps_entries(was), now.next_id == was.next_id
 
   claim now.calls_for(placement, key)
 }
