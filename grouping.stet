@@ -55,7 +55,7 @@ pub type Grouping {
   claim every point: Point {
     @tree.points().count_of(point) == Int(
       @entries.get(point.id) is some(entry)
-        and identical(positions_of(@tolerance.kinds, entry.representative), point.key)
+        and identical(positions_of(@tolerance.kinds, entry.representative), point.position)
     )
   }
   claim every id, entry in @entries { id < @next_id and not entry.members.is_empty() }
@@ -199,7 +199,7 @@ fn Grouping.begin(edit self, reading: ReadingId, key: [F64]) -> EntryId {
   entry = @next_id
   @next_id = EntryId(next_number(Int(entry)))
   @entries[entry] = Entry { representative: key, members: Set.of([reading]) }
-  @tree.add(Point { id: entry, key: @tolerance.position(key) }, @tolerance)
+  @tree.add(Point { id: entry, position: @tolerance.position(key) }, @tolerance)
   entry
 }
 

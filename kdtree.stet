@@ -3,7 +3,7 @@
 // A grid of cells would have to probe 2^n of them for a key with n components, and would need cell
 // numbers for floats of every size. A tree only has to compare and subtract.
 //
-// Every key in this file is a position, as `Tolerance.position` gives it.
+// It only sees a key's position, as `Tolerance.position` gives it.
 
 // This also proves that each recursion fits on the stack.
 must not panic
@@ -25,7 +25,7 @@ pub const max_height = 1024
 // How many levels of branches a subtree has room for.
 type Levels = Int where 0 <= it <= max_height
 
-pub data Point { id: EntryId, key: List<F64> }
+pub data Point { id: EntryId, position: List<F64> }
 
 pub type Tree = leaf(List<Point>) | branch(Branch)
 
@@ -36,33 +36,33 @@ pub type Tree = leaf(List<Point>) | branch(Branch)
 // branches falls due together and is rebuilt once, and not once for each of them.
 pub type Branch { cut: Cut, spans: Spans, low: Tree, high: Tree, edits_left: Int }
 
-// Divides keys by one component.
+// Divides positions by one component.
 type Cut { axis: Size, at: F64 }
 
-fn Cut.is_low(self, key: [F64]) -> Bool {
-  proved require @axis < key.size
+fn Cut.is_low(self, position: [F64]) -> Bool {
+  proved require @axis < position.size
 
-  key[@axis] < @at
+  position[@axis] < @at
 }
 
 // How far the points on each side of a cut extend, in the cut's component. Removals don't shrink
 // these, until the branch is rebuilt.
 //
-// A search measures from these, since a key may be within tolerance of a cut and yet be far from
-// every point beyond it, as 0 and 1 are when the tolerance is 0.5.
+// A search measures from these, since a position may be within tolerance of a cut and yet be far
+// from every point beyond it, as 0 and 1 are when the tolerance is 0.5.
 type Spans { low: Span = Span {}, high: Span = Span {} }
 
 // Makes room for a new point, on its side of the cut.
-fn Spans.widen(edit self, cut: Cut, key: [F64]) {
-  proved require cut.axis < key.size
+fn Spans.widen(edit self, cut: Cut, position: [F64]) {
+  proved require cut.axis < position.size
 
-  claim @hold(cut, key)
+  claim @hold(cut, position)
   claim every other: List<F64> {
     if (old self).hold(cut, other) { @hold(cut, other) }
   }
 
-  edit side = if cut.is_low(key) { @low } else { @high }
-  side.widen(key[cut.axis])
+  edit side = if cut.is_low(position) { @low } else { @high }
+  side.widen(position[cut.axis])
 }
 
 pub fn Tree.new() -> Tree {
@@ -72,49 +72,54 @@ pub fn Tree.new() -> Tree {
   :leaf([])
 }
 
-// Adds to `found` the id of each point that's within tolerance of a key.
+// Adds to `found` the id of each point that's within tolerance of a position.
 pub fn Tree.search(
   self,
-  key: [F64],
+  position: [F64],
   tolerance: Tolerance,
   edit found: List<EntryId>,
   levels: Levels = max_height,
 ) {
   proved require @is_ordered() and @height() <= levels
-  proved require @has_components(tolerance.kinds.size) and key.size == tolerance.kinds.size
+  proved require @has_components(tolerance.kinds.size) and position.size == tolerance.kinds.size
   decreases levels
 
   claim found
-    == old found + @points()
-      .filter(point => are_all_close(tolerance.kinds, key, point.key))
-      .map(point => point.id)
+    == old found
+      + @points()
+        .filter(point => are_all_close(tolerance.kinds, position, point.position))
+        .map(point => point.id)
 
   match self {
     :leaf(points) => for point in points {
-      if tolerance.covers(key, point.key) { found.push(point.id) }
+      if tolerance.covers_positions(position, point.position) { found.push(point.id) }
     }
     :branch(Branch { cut, spans, low, high, .. }) => {
-      (x, kind) = (key[cut.axis], tolerance.kinds[cut.axis])
+      (x, kind) = (position[cut.axis], tolerance.kinds[cut.axis])
       (is_low_far, is_high_far) = (kind.is_far(x, spans.low), kind.is_far(x, spans.high))
 
       // Each side's points lie in its span.
-      prove every point in low.points() { cut.has_below(point.key) and spans.hold(cut, point.key) }
+      prove every point in low.points() {
+        cut.has_below(point.position) and spans.hold(cut, point.position)
+      }
 
       prove every point in high.points() {
-        not cut.has_below(point.key) and spans.hold(cut, point.key)
+        not cut.has_below(point.position) and spans.hold(cut, point.position)
       }
 
       // Rounding never reverses an order, so the points in a far span are far too.
       prove if is_low_far {
-        every point in low.points() { not are_all_close(tolerance.kinds, key, point.key) }
+        every point in low.points() { not are_all_close(tolerance.kinds, position, point.position) }
       }
 
       prove if is_high_far {
-        every point in high.points() { not are_all_close(tolerance.kinds, key, point.key) }
+        every point in high.points() {
+          not are_all_close(tolerance.kinds, position, point.position)
+        }
       }
 
-      if not is_low_far { low.search(key, tolerance, edit found, levels - 1) }
-      if not is_high_far { high.search(key, tolerance, edit found, levels - 1) }
+      if not is_low_far { low.search(position, tolerance, edit found, levels - 1) }
+      if not is_high_far { high.search(position, tolerance, edit found, levels - 1) }
     }
   }
 }
@@ -122,7 +127,8 @@ pub fn Tree.search(
 // Adds a point. The tolerance only guides where any new cuts go.
 pub fn Tree.add(edit self, take point: Point, tolerance: Tolerance, levels: Levels = max_height) {
   proved require @is_ordered() and @height() <= levels
-  proved require @has_components(tolerance.kinds.size) and point.key.size == tolerance.kinds.size
+  proved require @has_components(tolerance.kinds.size)
+    and point.position.size == tolerance.kinds.size
   decreases levels
 
   claim @is_ordered() and @height() <= levels and @has_components(tolerance.kinds.size)
@@ -133,8 +139,8 @@ pub fn Tree.add(edit self, take point: Point, tolerance: Tolerance, levels: Leve
 
   if edit self is :branch(branch) and branch.edits_left > 1 {
     branch.edits_left -= 1
-    branch.spans.widen(branch.cut, point.key)
-    if branch.cut.is_low(point.key) {
+    branch.spans.widen(branch.cut, point.position)
+    if branch.cut.is_low(point.position) {
       branch.low.add(point, tolerance, levels - 1)
     } else {
       branch.high.add(point, tolerance, levels - 1)
@@ -146,23 +152,23 @@ pub fn Tree.add(edit self, take point: Point, tolerance: Tolerance, levels: Leve
   }
 }
 
-// Removes the point that was added with this id and key.
+// Removes the point that was added with this id and position.
 pub fn Tree.remove(
   edit self,
   id: EntryId,
-  key: [F64],
+  position: [F64],
   tolerance: Tolerance,
   levels: Levels = max_height,
 ) {
   proved require @is_ordered() and @height() <= levels
-  proved require @has_components(tolerance.kinds.size) and key.size == tolerance.kinds.size
+  proved require @has_components(tolerance.kinds.size) and position.size == tolerance.kinds.size
   decreases levels
 
   claim @is_ordered() and @height() <= levels and @has_components(tolerance.kinds.size)
   claim every other: Point {
     if other.id != id {
       @points().count_of(other) == (old self).points().count_of(other)
-    } else if identical(other.key, key) {
+    } else if identical(other.position, position) {
       @points().count_of(other) == 0
     } else {
       @points().count_of(other) <= (old self).points().count_of(other)
@@ -171,10 +177,10 @@ pub fn Tree.remove(
 
   if edit self is :branch(branch) and branch.edits_left > 1 {
     branch.edits_left -= 1
-    if branch.cut.is_low(key) {
-      branch.low.remove(id, key, tolerance, levels - 1)
+    if branch.cut.is_low(position) {
+      branch.low.remove(id, position, tolerance, levels - 1)
     } else {
-      branch.high.remove(id, key, tolerance, levels - 1)
+      branch.high.remove(id, position, tolerance, levels - 1)
     }
   } else {
     var points = replace(edit self, Tree.new()).into_points(levels)
@@ -196,7 +202,7 @@ fn Tree.into_points(take self, levels: Levels) -> List<Point> {
 }
 
 fn build(take points: List<Point>, tolerance: Tolerance, levels: Levels) -> Tree {
-  proved require every point in points { point.key.size == tolerance.kinds.size }
+  proved require every point in points { point.position.size == tolerance.kinds.size }
   decreases levels
 
   claim terminates
@@ -211,7 +217,7 @@ fn build(take points: List<Point>, tolerance: Tolerance, levels: Levels) -> Tree
   cut = choose_cut(points, tolerance) else return :leaf(points)
   (low, high, spans) = cut.split(points)
 
-  // The low half comes from these points, so its keys have the right size.
+  // The low half comes from these points, so its positions have the right size.
   prove every point in low { (old points).count_of(point) > 0 }
 
   // So does the high half.
@@ -228,10 +234,10 @@ fn build(take points: List<Point>, tolerance: Tolerance, levels: Levels) -> Tree
 
 // Returns the points that are below the cut, the rest, and the spans of both.
 fn Cut.split(self, take points: List<Point>) -> (List<Point>, List<Point>, Spans) {
-  proved require every point in points { @axis < point.key.size }
+  proved require every point in points { @axis < point.position.size }
 
   claim every point: Point {
-    if @has_below(point.key) {
+    if @has_below(point.position) {
       result.0.count_of(point) == (old points).count_of(point) and result.1.count_of(point) == 0
     } else {
       result.1.count_of(point) == (old points).count_of(point) and result.0.count_of(point) == 0
@@ -239,22 +245,22 @@ fn Cut.split(self, take points: List<Point>) -> (List<Point>, List<Point>, Spans
   }
 
   claim every point: Point {
-    (old points).count_of(point) == 0 or result.2.hold(self, point.key)
+    (old points).count_of(point) == 0 or result.2.hold(self, point.position)
   }
 
   var low = List<Point>(), high = List<Point>(), spans = Spans {}
   for at, point in take points {
     // The prover can find this by itself, but only after a long search.
     invariant every other: Point {
-      if @has_below(other.key) {
+      if @has_below(other.position) {
         low.count_of(other) == (old points)[..at].count_of(other) and high.count_of(other) == 0
       } else {
         high.count_of(other) == (old points)[..at].count_of(other) and low.count_of(other) == 0
       }
     }
 
-    spans.widen(self, point.key)
-    if @is_low(point.key) { low.push(point) } else { high.push(point) }
+    spans.widen(self, point.position)
+    if @is_low(point.position) { low.push(point) } else { high.push(point) }
   }
 
   (low, high, spans)
@@ -262,10 +268,10 @@ fn Cut.split(self, take points: List<Point>) -> (List<Point>, List<Point>, Spans
 
 // Picks a cut that has points on both sides, or returns none if a sample of them are all equal.
 //
-// The best cut is the one that would let searches for the sampled keys skip the most points. The
-// plain median would often fall among values that differ only by noise, and skip none.
+// The best cut is the one that would let searches for the sampled positions skip the most points.
+// The plain median would often fall among values that differ only by noise, and skip none.
 fn choose_cut(points: [Point], tolerance: Tolerance) -> Cut? {
-  proved require every point in points { point.key.size == tolerance.kinds.size }
+  proved require every point in points { point.position.size == tolerance.kinds.size }
 
   claim if result is some(cut) { cut.axis < tolerance.kinds.size and cut.divides(points) }
 
@@ -301,16 +307,18 @@ fn choose_cut(points: [Point], tolerance: Tolerance) -> Cut? {
 
 // Returns one component of some evenly spaced points.
 fn sample(points: [Point], axis: Size) -> List<F64> {
-  proved require every point in points { axis < point.key.size }
+  proved require every point in points { axis < point.position.size }
 
   claim result.size <= sample_size
   claim every x in result {
-    any point in points { axis < point.key.size and identical(point.key[axis], x) }
+    any point in points {
+      axis < point.position.size and identical(point.position[axis], x)
+    }
   }
 
   count = min(points.size, sample_size)
   var values = List<F64>()
-  for i in 0..count { values.push(points[i * points.size / count].key[axis]) }
+  for i in 0..count { values.push(points[i * points.size / count].position[axis]) }
   values
 }
 
@@ -329,14 +337,14 @@ pub spec fn Tree.points(self) -> [Point] {
   }
 }
 
-// Whether every key has this many components, and every cut is across one of them.
+// Whether every position has this many components, and every cut is across one of them.
 pub spec fn Tree.has_components(self, size: Int) -> Bool {
   claim if result {
-    every point in @points() { point.key.size == size }
+    every point in @points() { point.position.size == size }
   }
 
   match self {
-    :leaf(points) => every point in points { point.key.size == size }
+    :leaf(points) => every point in points { point.position.size == size }
     :branch(Branch { cut, low, high, .. }) => {
       cut.axis < size and low.has_components(size) and high.has_components(size)
     }
@@ -354,20 +362,26 @@ pub spec fn Tree.height(self) -> Int {
 pub spec fn Tree.is_ordered(self) -> Bool {
   :branch(Branch { cut, spans, low, high, .. }) = self else return true
   low.is_ordered() and high.is_ordered() and every point: Point {
-    is_held = spans.hold(cut, point.key)
-    (low.points().count_of(point) == 0 or (is_held and cut.has_below(point.key)))
-      and (high.points().count_of(point) == 0 or (is_held and not cut.has_below(point.key)))
+    is_held = spans.hold(cut, point.position)
+    (low.points().count_of(point) == 0 or (is_held and cut.has_below(point.position)))
+      and (high.points().count_of(point) == 0 or (is_held and not cut.has_below(point.position)))
   }
 }
 
-spec fn Cut.has_below(self, key: [F64]) -> Bool { @axis < key.size and key[@axis] < @at }
+spec fn Cut.has_below(self, position: [F64]) -> Bool {
+  @axis < position.size and position[@axis] < @at
+}
 
-spec fn Spans.hold(self, cut: Cut, key: [F64]) -> Bool {
-  cut.axis < key.size
-    and if cut.has_below(key) { @low.holds(key[cut.axis]) } else { @high.holds(key[cut.axis]) }
+spec fn Spans.hold(self, cut: Cut, position: [F64]) -> Bool {
+  cut.axis < position.size
+    and if cut.has_below(position) {
+      @low.holds(position[cut.axis])
+    } else {
+      @high.holds(position[cut.axis])
+    }
 }
 
 spec fn Cut.divides(self, points: [Point]) -> Bool {
-  (any point in points { @has_below(point.key) })
-    and any point in points { not @has_below(point.key) }
+  (any point in points { @has_below(point.position) })
+    and any point in points { not @has_below(point.position) }
 }

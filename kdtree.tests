@@ -1,17 +1,19 @@
+// Most of these tests use keys that are their own positions, as plain ones are.
+
 import random
 import ./kinds { Kind, all_plain }
 
 fn plain(limits: [F64]) -> Tolerance { Tolerance.new(all_plain(limits)) }
 
-fn tree_of(keys: [List<F64>], tolerance: Tolerance) -> Tree {
+fn tree_of(positions: [List<F64>], tolerance: Tolerance) -> Tree {
   var tree = Tree.new()
-  for id, key in keys { tree.add(Point { id: EntryId(id), key }, tolerance) }
+  for id, position in positions { tree.add(Point { id: EntryId(id), position }, tolerance) }
   tree
 }
 
-fn Tree.ids_near(self, key: [F64], tolerance: Tolerance) -> List<EntryId> {
+fn Tree.ids_near(self, position: [F64], tolerance: Tolerance) -> List<EntryId> {
   var found = List<EntryId>()
-  @search(key, tolerance, edit found)
+  @search(position, tolerance, edit found)
   found.sorted()
 }
 
@@ -20,11 +22,11 @@ fn Tree.depth(self) -> Int {
 }
 
 // Counts the leaves that a search looks in.
-fn Tree.leaves_near(self, key: [F64], tolerance: Tolerance) -> Int {
+fn Tree.leaves_near(self, position: [F64], tolerance: Tolerance) -> Int {
   :branch(Branch { cut, spans, low, high, .. }) = self else return 1
-  (x, kind) = (key[cut.axis], tolerance.kinds[cut.axis])
-  in_low = if kind.is_far(x, spans.low) { 0 } else { low.leaves_near(key, tolerance) }
-  in_high = if kind.is_far(x, spans.high) { 0 } else { high.leaves_near(key, tolerance) }
+  (x, kind) = (position[cut.axis], tolerance.kinds[cut.axis])
+  in_low = if kind.is_far(x, spans.low) { 0 } else { low.leaves_near(position, tolerance) }
+  in_high = if kind.is_far(x, spans.high) { 0 } else { high.leaves_near(position, tolerance) }
   in_low + in_high
 }
 
@@ -33,20 +35,22 @@ test "a search finds what a scan does, as points come and go" {
   tolerance = plain([3.0 * scale, each(0.0, 1.0, 20.0) * scale])
   var rng = random.new(1), tree = Tree.new(), kept = List<Point>()
   for id in 0..800 {
-    key = List.filled_by(2, _ => F64(rng.below(41) - 20) * scale)
-    scanned = kept.filter(point => tolerance.covers(key, point.key)).map(point => point.id)
-    expect tree.ids_near(key, tolerance) == scanned
+    position = List.filled_by(2, _ => F64(rng.below(41) - 20) * scale)
+    scanned = kept
+      .filter(point => tolerance.covers_positions(position, point.position))
+      .map(point => point.id)
+    expect tree.ids_near(position, tolerance) == scanned
 
-    tree.add(Point { id: EntryId(id), key }, tolerance)
-    kept.push(Point { id: EntryId(id), key })
+    tree.add(Point { id: EntryId(id), position }, tolerance)
+    kept.push(Point { id: EntryId(id), position })
     if rng.below(3) == 0 {
       gone = kept.remove(rng.below(kept.size))
-      tree.remove(gone.id, gone.key, tolerance)
+      tree.remove(gone.id, gone.position, tolerance)
     }
   }
 
   expect tree.depth() > 4
-  for point in kept { tree.remove(point.id, point.key, tolerance) }
+  for point in kept { tree.remove(point.id, point.position, tolerance) }
   expect tree == :leaf([])
 }
 
@@ -63,12 +67,14 @@ test "a search finds what a scan does, whatever the kinds" {
   tolerance = Tolerance.new([kinds[each(0..5)], kinds[each(0..5)]])
   var rng = random.new(5), tree = Tree.new(), kept = List<Point>()
   for id in 0..400 {
-    key = tolerance.position(List.filled_by(2, _ => F64(rng.below(81) - 40) * scale))
-    scanned = kept.filter(point => tolerance.covers(key, point.key)).map(point => point.id)
-    expect tree.ids_near(key, tolerance) == scanned
+    position = tolerance.position(List.filled_by(2, _ => F64(rng.below(81) - 40) * scale))
+    scanned = kept
+      .filter(point => tolerance.covers_positions(position, point.position))
+      .map(point => point.id)
+    expect tree.ids_near(position, tolerance) == scanned
 
-    tree.add(Point { id: EntryId(id), key }, tolerance)
-    kept.push(Point { id: EntryId(id), key })
+    tree.add(Point { id: EntryId(id), position }, tolerance)
+    kept.push(Point { id: EntryId(id), position })
   }
 
   expect tree.depth() > 3
@@ -181,7 +187,7 @@ test "where groups of keys lie apart, a search looks in about one leaf" (
   keys = List.filled_by(600, _ => instrument.key(edit rng))
   for id, key in keys {
     if tree.ids_near(key, tolerance).is_empty() {
-      tree.add(Point { id: EntryId(id), key }, tolerance)
+      tree.add(Point { id: EntryId(id), position: key }, tolerance)
     }
   }
 
@@ -195,7 +201,10 @@ test "a tree that has run out of levels still finds each point, and can lose the
   tolerance = plain(List.filled(60, 0.25))
   keys = List.filled_by(60, i => List.filled_by(60, axis => if axis == i { 1.0 } else { 0.0 }))
   var tree = Tree.new()
-  for id, key in keys { tree.add(Point { id: EntryId(id), key }, tolerance, levels) }
+  for id, key in keys {
+    tree.add(Point { id: EntryId(id), position: key }, tolerance, levels)
+  }
+
   expect tree.depth() == levels
   for id, key in keys {
     expect tree.ids_near(key, tolerance) == [EntryId(id)]
@@ -211,7 +220,7 @@ test "no keys make a tree deeper than its limit" {
   size = max_height + 2 * leaf_capacity
   tolerance = plain(List.filled(size, 0.25))
   keys = List.filled_by(size, i => List.filled_by(size, axis => if axis == i { 1.0 } else { 0.0 }))
-  points = List.filled_by(size, id => Point { id: EntryId(id), key: keys[id] })
+  points = List.filled_by(size, id => Point { id: EntryId(id), position: keys[id] })
   tree = build(points, tolerance, max_height)
   expect tree.depth() == max_height
   for id, key in keys { expect tree.ids_near(key, tolerance) == [EntryId(id)] }

@@ -1,4 +1,8 @@
 // The kinds of tolerance that a component can have, and how each compares two numbers.
+//
+// A `number` is one component of a key, as it was given. Its `position` is where it lies on its
+// kind's scale, such as its count of steps. Gaps, allowances and spans are about positions, and
+// their formulas call those x and y.
 
 part proofs/kinds
 
@@ -21,30 +25,30 @@ const max_count = 1_125_899_906_842_624.0
 
 internal fn all_plain(limits: [F64]) -> List<Kind> { limits.map(limit => Kind.plain(limit)) }
 
-// Returns where a number lies on its kind's scale. The methods below compare these positions.
-internal fn Kind.position(self, x: F64) -> F64 {
-  claim identical(result, position_of(self, x))
+// Returns where a number lies on its kind's scale.
+internal fn Kind.position(self, number: F64) -> F64 {
+  claim identical(result, position_of(self, number))
 
   match self {
-    :plain(_) | :relative(..) => x
-    :circular(period, _) => wrap(x, period)
-    :stepped(step, _) => (x / step).round()
+    :plain(_) | :relative(..) => number
+    :circular(period, _) => wrap(number, period)
+    :stepped(step, _) => (number / step).round()
   }
 }
 
-internal fn Kind.can_count(self, x: F64) -> Bool {
-  claim result == is_countable(self, x)
+internal fn Kind.can_count(self, number: F64) -> Bool {
+  claim result == is_countable(self, number)
 
-  self is not :stepped(..) or @position(x).abs() <= max_count
+  self is not :stepped(..) or @position(number).abs() <= max_count
 }
 
 // Moves a number by whole periods, to be at least minus half the period and less than half of it.
 // Nothing here rounds, though halving the period could.
-fn wrap(x: F64, period: F64) -> F64 {
-  claim if x.is_finite() and period.is_finite() and period > 0.0 { result.is_finite() }
+fn wrap(number: F64, period: F64) -> F64 {
+  claim if number.is_finite() and period.is_finite() and period > 0.0 { result.is_finite() }
 
-  rest = remainder(x.abs(), period)
-  if x < 0.0 {
+  rest = remainder(number.abs(), period)
+  if number < 0.0 {
     if 2.0 * rest > period { period - rest } else { -rest }
   } else {
     if 2.0 * rest >= period { rest - period } else { rest }
@@ -70,31 +74,31 @@ fn remainder(x: F64, period: F64) -> F64 {
   rest
 }
 
-internal fn Kind.covers(self, x: F64, y: F64) -> Bool {
-  claim result == are_close(self, x, y)
+internal fn Kind.covers_positions(self, position: F64, other_position: F64) -> Bool {
+  claim result == are_close(self, position, other_position)
 
-  @gap(x, y) <= @allowance(x, y)
+  @gap(position, other_position) <= @allowance(position, other_position)
 }
 
-// Returns the share of their allowance that two numbers' gap takes up. These aren't positions.
-internal fn Kind.share(self, a: F64, b: F64) -> F64 {
-  claim identical(result, share_of(self, a, b))
+// Returns the share of their allowance that two numbers' gap takes up.
+internal fn Kind.share(self, number: F64, other_number: F64) -> F64 {
+  claim identical(result, share_of(self, number, other_number))
 
-  (x, y) = (@position(a), @position(b))
+  (x, y) = (@position(number), @position(other_number))
   portion(@gap(x, y), @allowance(x, y))
 }
 
-// These two are `covers` and `share` for a plain component.
+// These two are `covers_positions` and `share` for a plain component.
 pub fn plain_covers(limit: F64, x: F64, y: F64) -> Bool {
   claim result == are_close(:plain(limit), x, y)
 
   x - y <= limit and y - x <= limit
 }
 
-pub fn plain_share(limit: F64, x: F64, y: F64) -> F64 {
-  claim identical(result, share_of(:plain(limit), x, y))
+pub fn plain_share(limit: F64, number: F64, other_number: F64) -> F64 {
+  claim identical(result, share_of(:plain(limit), number, other_number))
 
-  portion(difference(x, y), limit)
+  portion(difference(number, other_number), limit)
 }
 
 fn portion(gap: F64, allowance: F64) -> F64 {
@@ -120,19 +124,22 @@ fn Kind.allowance(self, x: F64, y: F64) -> F64 {
   }
 }
 
-// Returns true only if nothing in a span is within tolerance of x. It weighs the least gap that the
-// span could give against the greatest allowance.
-internal inline fn Kind.is_far(self, x: F64, span: Span) -> Bool {
+// Returns true only if nothing in a span is within tolerance of a position. It weighs the least gap
+// that the span could give against the greatest allowance.
+internal inline fn Kind.is_far(self, position: F64, span: Span) -> Bool {
   claim if result and is_kind(self) {
-    every y: F64 { not (span.holds(y) and are_close(self, x, y)) }
+    every other: F64 { not (span.holds(other) and are_close(self, position, other)) }
   }
 
   match self {
-    :plain(limit) => span.is_beyond(x, limit)
-    :relative(..) => span.is_beyond(x, @allowance(x, max(span.least.abs(), span.most.abs())))
-    :stepped(_, steps) => span.is_beyond(x, F64(steps))
+    :plain(limit) => span.is_beyond(position, limit)
+    :relative(..) => {
+      span.is_beyond(position, @allowance(position, max(span.least.abs(), span.most.abs())))
+    }
+    :stepped(_, steps) => span.is_beyond(position, F64(steps))
     :circular(_, limit) => {
-      span.is_beyond(x, limit) and not @meets_round(max(x - span.least, span.most - x))
+      span.is_beyond(position, limit)
+        and not @meets_round(max(position - span.least, span.most - position))
     }
   }
 }
@@ -142,7 +149,7 @@ internal fn Kind.meets_round(self, difference: F64) -> Bool {
   self is :circular(period, limit) and not (period - difference > limit)
 }
 
-// The least and the most of some numbers. It starts out empty.
+// The least and the most of some positions. It starts out empty.
 pub data Span { least: F64 = F64.infinity(), most: F64 = -F64.infinity() }
 
 pub fn Span.widen(edit self, x: F64) {
@@ -172,27 +179,28 @@ pub spec fn is_kind(kind: Kind) -> Bool {
 }
 
 // Only a stepped component refuses a finite number.
-pub spec fn is_countable(kind: Kind, x: F64) -> Bool {
-  if kind is :stepped(step, _) { (x / step).round().abs() <= 1_125_899_906_842_624.0 }
+pub spec fn is_countable(kind: Kind, number: F64) -> Bool {
+  if kind is :stepped(step, _) { (number / step).round().abs() <= 1_125_899_906_842_624.0 }
 }
 
 // Whether a key may have this number in a component of this kind.
-spec fn is_component(kind: Kind, x: F64) -> Bool { x.is_finite() and is_countable(kind, x) }
+spec fn is_component(kind: Kind, number: F64) -> Bool {
+  number.is_finite() and is_countable(kind, number)
+}
 
-pub spec fn position_of(kind: Kind, x: F64) -> F64 {
+pub spec fn position_of(kind: Kind, number: F64) -> F64 {
   opaque
 
-  claim if is_kind(kind) and is_component(kind, x) { result.is_finite() }
-  claim if kind is :plain(_) { identical(result, x) }
+  claim if is_kind(kind) and is_component(kind, number) { result.is_finite() }
+  claim if kind is :plain(_) { identical(result, number) }
 
   match kind {
-    :plain(_) | :relative(..) => x
-    :circular(period, _) => wrap(x, period)
-    :stepped(step, _) => (x / step).round()
+    :plain(_) | :relative(..) => number
+    :circular(period, _) => wrap(number, period)
+    :stepped(step, _) => (number / step).round()
   }
 }
 
-// These three are about positions.
 spec fn gap_of(kind: Kind, x: F64, y: F64) -> F64 {
   direct = (if x > y { x - y } else { y - x }).abs()
   if kind is :circular(period, _) { min(direct, (period - direct).abs()) } else { direct }
@@ -206,23 +214,23 @@ spec fn allowance_of(kind: Kind, x: F64, y: F64) -> F64 {
   }
 }
 
-pub spec fn are_close(kind: Kind, x: F64, y: F64) -> Bool {
+pub spec fn are_close(kind: Kind, position: F64, other_position: F64) -> Bool {
   opaque
 
-  gap_of(kind, x, y) <= allowance_of(kind, x, y)
+  gap_of(kind, position, other_position) <= allowance_of(kind, position, other_position)
 }
 
 // Two numbers' gap divided by their allowance, or 0 where the allowance is 0.
-pub spec fn share_of(kind: Kind, a: F64, b: F64) -> F64 {
+pub spec fn share_of(kind: Kind, number: F64, other_number: F64) -> F64 {
   opaque
 
   claim if is_kind(kind)
-      and is_component(kind, a)
-      and is_component(kind, b)
-      and are_close(kind, position_of(kind, a), position_of(kind, b)) {
+      and is_component(kind, number)
+      and is_component(kind, other_number)
+      and are_close(kind, position_of(kind, number), position_of(kind, other_number)) {
     result >= 0.0
   }
 
-  (x, y) = (position_of(kind, a), position_of(kind, b))
+  (x, y) = (position_of(kind, number), position_of(kind, other_number))
   if allowance_of(kind, x, y) == 0.0 { 0.0 } else { gap_of(kind, x, y) / allowance_of(kind, x, y) }
 }

@@ -1,4 +1,7 @@
 // Says which keys are acceptable, which of them count as close, and how far apart two of them are.
+//
+// A `key` is a list of numbers as it was given, and its `position` has the position of each of
+// them, as kinds.stet defines it. Keys are what the map keeps, and positions what its tree does.
 
 part proofs/tolerance
 
@@ -153,41 +156,41 @@ pub fn Tolerance.position(self, key: [F64]) -> List<F64> {
 }
 
 // Whether two keys lie within tolerance of each other.
-pub fn Tolerance.covers_keys(self, a: [F64], b: [F64]) -> Bool {
-  proved require is_key(@kinds, a) and is_key(@kinds, b)
+pub fn Tolerance.covers_keys(self, key: [F64], other_key: [F64]) -> Bool {
+  proved require is_key(@kinds, key) and is_key(@kinds, other_key)
 
-  claim result == is_within(@kinds, a, b)
+  claim result == is_within(@kinds, key, other_key)
 
-  @covers(@position(a), @position(b))
+  @covers_positions(@position(key), @position(other_key))
 }
 
 // Whether the keys at two positions lie within tolerance of each other.
-pub fn Tolerance.covers(self, a: [F64], b: [F64]) -> Bool {
-  require a.size == @kinds.size, b.size == @kinds.size
+pub fn Tolerance.covers_positions(self, position: [F64], other_position: [F64]) -> Bool {
+  require position.size == @kinds.size, other_position.size == @kinds.size
 
-  claim result == are_all_close(@kinds, a, b)
+  claim result == are_all_close(@kinds, position, other_position)
 
   if @limits is some(limits) {
-    every axis, limit in limits { plain_covers(limit, a[axis], b[axis]) }
+    every axis, limit in limits { plain_covers(limit, position[axis], other_position[axis]) }
   } else {
-    every axis, kind in @kinds { kind.covers(a[axis], b[axis]) }
+    every axis, kind in @kinds { kind.covers_positions(position[axis], other_position[axis]) }
   }
 }
 
 // Returns the share of its allowance that each component's gap takes up, largest first. Of two such
 // lists, the lesser is the nearer. Shares have no unit, so meters can be weighed against degrees.
-pub fn Tolerance.distance(self, a: [F64], b: [F64]) -> List<F64> {
-  require a.size == @kinds.size, b.size == @kinds.size
+pub fn Tolerance.distance(self, key: [F64], other_key: [F64]) -> List<F64> {
+  require key.size == @kinds.size, other_key.size == @kinds.size
 
-  claim if is_within(@kinds, a, b) {
-    is_permutation(result, shares_of(@kinds, a, b)) and is_largest_first(result)
+  claim if is_within(@kinds, key, other_key) {
+    is_permutation(result, shares_of(@kinds, key, other_key)) and is_largest_first(result)
   }
 
-  var shares = List.filled_by(@kinds.size, axis => @share(axis, a[axis], b[axis]))
-  prove identical(shares, shares_of(@kinds, a, b))
+  var shares = List.filled_by(@kinds.size, axis => @share(axis, key[axis], other_key[axis]))
+  prove identical(shares, shares_of(@kinds, key, other_key))
 
   // No share is a NaN, so they can be sorted.
-  prove if is_within(@kinds, a, b) {
+  prove if is_within(@kinds, key, other_key) {
     every x in shares { x >= 0.0 }
   }
 
@@ -196,33 +199,40 @@ pub fn Tolerance.distance(self, a: [F64], b: [F64]) -> List<F64> {
 }
 
 // Returns the first share of a distance, without the cost of sorting them.
-pub fn Tolerance.largest_share(self, a: [F64], b: [F64]) -> F64 {
-  require a.size == @kinds.size, b.size == @kinds.size
+pub fn Tolerance.largest_share(self, key: [F64], other_key: [F64]) -> F64 {
+  require key.size == @kinds.size, other_key.size == @kinds.size
 
-  claim if is_within(@kinds, a, b) { is_largest_of(result, shares_of(@kinds, a, b)) }
+  claim if is_within(@kinds, key, other_key) {
+    is_largest_of(result, shares_of(@kinds, key, other_key))
+  }
 
   var largest = 0.0
   for axis in 0..@kinds.size {
-    invariant if is_within(@kinds, a, b) {
-      every i in 0..axis { shares_of(@kinds, a, b)[i] <= largest }
+    invariant if is_within(@kinds, key, other_key) {
+      every i in 0..axis { shares_of(@kinds, key, other_key)[i] <= largest }
     }
 
-    invariant if is_within(@kinds, a, b) {
-      (axis == 0 and largest == 0.0) or any i in 0..axis { shares_of(@kinds, a, b)[i] == largest }
+    invariant if is_within(@kinds, key, other_key) {
+      (axis == 0 and largest == 0.0)
+        or any i in 0..axis { shares_of(@kinds, key, other_key)[i] == largest }
     }
 
-    largest = max(largest, @share(axis, a[axis], b[axis]))
+    largest = max(largest, @share(axis, key[axis], other_key[axis]))
   }
 
   largest
 }
 
-inline fn Tolerance.share(self, axis: Size, x: F64, y: F64) -> F64 {
+inline fn Tolerance.share(self, axis: Size, number: F64, other_number: F64) -> F64 {
   proved require axis < @kinds.size
 
-  claim identical(result, share_of(@kinds[axis], x, y))
+  claim identical(result, share_of(@kinds[axis], number, other_number))
 
-  if @limits is some(limits) { plain_share(limits[axis], x, y) } else { @kinds[axis].share(x, y) }
+  if @limits is some(limits) {
+    plain_share(limits[axis], number, other_number)
+  } else {
+    @kinds[axis].share(number, other_number)
+  }
 }
 
 // The package's claims are written in terms of these definitions.
@@ -257,33 +267,33 @@ pub spec fn positions_of(kinds: [Kind], key: [F64]) -> [F64] {
   range_list(0, kinds.size).map(axis => position_of(kinds[axis], key[axis]))
 }
 
-pub spec fn is_within(kinds: [Kind], a: [F64], b: [F64]) -> Bool {
+pub spec fn is_within(kinds: [Kind], key: [F64], other_key: [F64]) -> Bool {
   opaque
 
-  claim if result { a.size == kinds.size and b.size == kinds.size }
+  claim if result { key.size == kinds.size and other_key.size == kinds.size }
 
-  is_key(kinds, a)
-    and is_key(kinds, b)
-    and are_all_close(kinds, positions_of(kinds, a), positions_of(kinds, b))
+  is_key(kinds, key)
+    and is_key(kinds, other_key)
+    and are_all_close(kinds, positions_of(kinds, key), positions_of(kinds, other_key))
 }
 
 // The same, for two keys' positions.
-pub spec fn are_all_close(kinds: [Kind], a: [F64], b: [F64]) -> Bool {
-  a.size == kinds.size
-    and b.size == kinds.size
-    and every axis, kind in kinds { are_close(kind, a[axis], b[axis]) }
+pub spec fn are_all_close(kinds: [Kind], position: [F64], other_position: [F64]) -> Bool {
+  position.size == kinds.size
+    and other_position.size == kinds.size
+    and every axis, kind in kinds { are_close(kind, position[axis], other_position[axis]) }
 }
 
 // Each component's gap divided by its allowance, or 0 where the allowance is 0.
-pub spec fn shares_of(kinds: [Kind], a: [F64], b: [F64]) -> [F64] {
-  require a.size == kinds.size, b.size == kinds.size
+pub spec fn shares_of(kinds: [Kind], key: [F64], other_key: [F64]) -> [F64] {
+  require key.size == kinds.size, other_key.size == kinds.size
 
   claim result.size == kinds.size
-  claim if is_tolerance(kinds) and is_within(kinds, a, b) {
+  claim if is_tolerance(kinds) and is_within(kinds, key, other_key) {
     every x in result { x >= 0.0 }
   }
 
-  range_list(0, kinds.size).map(axis => share_of(kinds[axis], a[axis], b[axis]))
+  range_list(0, kinds.size).map(axis => share_of(kinds[axis], key[axis], other_key[axis]))
 }
 
 pub spec fn is_largest_first(shares: [F64]) -> Bool {

@@ -39,26 +39,26 @@ test "a refusal says what's wrong" {
 
 test "each component has its own limit, and a gap may equal it" {
   tolerance = plain([0.5, 10.0])
-  expect tolerance.covers([0.0, 0.0], [0.5, -10.0])
-  expect not tolerance.covers([0.0, 0.0], [F64(0.5).nextafter(1.0), 0.0])
-  expect not tolerance.covers([0.0, 0.0], [0.0, -10.5])
+  expect tolerance.covers_positions([0.0, 0.0], [0.5, -10.0])
+  expect not tolerance.covers_positions([0.0, 0.0], [F64(0.5).nextafter(1.0), 0.0])
+  expect not tolerance.covers_positions([0.0, 0.0], [0.0, -10.5])
 }
 
 test "a limit of 0 asks for equal numbers" {
   tolerance = plain([0.0, 2.0])
-  expect tolerance.covers([0.0, 1.0], [-0.0, 2.0])
-  expect not tolerance.covers([0.0, 1.0], [5e-324, 1.0])
+  expect tolerance.covers_positions([0.0, 1.0], [-0.0, 2.0])
+  expect not tolerance.covers_positions([0.0, 1.0], [5e-324, 1.0])
   expect tolerance.distance([0.0, 1.0], [-0.0, 2.0]) == [0.5, 0.0]
 }
 
 test "a gap that's too large for a float is outside any tolerance" {
   huge = F64.max_value()
-  expect not plain([huge]).covers([huge], [-huge])
+  expect not plain([huge]).covers_positions([huge], [-huge])
 }
 
 test "within tolerance means what is_near does" (a: F64, b: F64, limit: F64) {
   if not limit.is_finite() { return }
-  expect plain([limit.abs()]).covers([a], [b]) == a.is_near(b, limit.abs())
+  expect plain([limit.abs()]).covers_positions([a], [b]) == a.is_near(b, limit.abs())
 }
 
 test "a distance is each gap's share of its limit, largest first" {
@@ -80,8 +80,8 @@ test "within tolerance, and the shares, don't depend on which key is the represe
   }
 
   (x, y) = (tolerance.position([a]), tolerance.position([b]))
-  expect tolerance.covers(x, y) == tolerance.covers(y, x)
-  if tolerance.covers(x, y) {
+  expect tolerance.covers_positions(x, y) == tolerance.covers_positions(y, x)
+  if tolerance.covers_positions(x, y) {
     expect tolerance.distance([a], [b]) == tolerance.distance([b], [a])
     expect 0.0 <= tolerance.largest_share([a], [b]) <= 1.0
   }

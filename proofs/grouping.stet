@@ -151,23 +151,23 @@ proof fn found_once(grouping: Grouping, key: [F64], id: EntryId) {
   spec position = positions_of(kinds, key)
 
   claim points
-      .filter(point => are_all_close(kinds, position, point.key))
+      .filter(point => are_all_close(kinds, position, point.position))
       .map(point => point.id)
       .count_of(id)
     == Int(grouping.is_eligible(id, key))
 
   prove every point in points {
     grouping.entries.get(point.id) is some(entry)
-      and identical(positions_of(kinds, entry.representative), point.key)
+      and identical(positions_of(kinds, entry.representative), point.position)
   }
 
   prove points
-      .filter(point => are_all_close(kinds, position, point.key))
+      .filter(point => are_all_close(kinds, position, point.position))
       .map(point => point.id)
       .count_of(id)
-    == points.count(point => point.id == id and are_all_close(kinds, position, point.key))
+    == points.count(point => point.id == id and are_all_close(kinds, position, point.position))
   if grouping.is_eligible(id, key) {
-    own = Point { id, key: positions_of(kinds, grouping.entries[id].representative) }
+    own = Point { id, position: positions_of(kinds, grouping.entries[id].representative) }
     prove points.count_of(own) == 1
   }
 }

@@ -2,10 +2,10 @@
 
 part of kinds
 
-pub proof fn close_to_itself(kind: Kind, x: F64) {
-  require is_kind(kind), x.is_finite()
+pub proof fn close_to_itself(kind: Kind, position: F64) {
+  require is_kind(kind), position.is_finite()
 
-  claim are_close(kind, x, x)
+  claim are_close(kind, position, position)
 }
 
 pub proof fn same_both_ways(kind: Kind, a: F64, b: F64) {
