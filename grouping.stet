@@ -90,11 +90,12 @@ fn Grouping.within_tolerance(self, key: [F64]) -> List<EntryId> {
   claim every id: EntryId { result.count_of(id) == Int(@is_eligible(id, key)) }
 
   var ids = List<EntryId>()
-  if @tolerance.is_plain() {
-    prove identical(key, positions_of(@tolerance.kinds, key))
-    @tree.search(key, @tolerance, edit ids)
+
+  // One search of `position else key` would do, but makes a small lookup about 4% slower.
+  if @tolerance.position_if_needed(key) is some(position) {
+    @tree.search(position, @tolerance, edit ids)
   } else {
-    @tree.search(@tolerance.position(key), @tolerance, edit ids)
+    @tree.search(key, @tolerance, edit ids)
   }
 
   prove every id: EntryId { ids.count_of(id) == Int(@is_eligible(id, key)) } by {

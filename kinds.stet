@@ -88,25 +88,12 @@ internal fn Kind.share(self, number: F64, other_number: F64) -> F64 {
   portion(@gap(x, y), @allowance(x, y))
 }
 
-// These two are `covers_positions` and `share` for a plain component.
-pub fn plain_covers(limit: F64, x: F64, y: F64) -> Bool {
-  claim result == are_close(:plain(limit), x, y)
-
-  x - y <= limit and y - x <= limit
-}
-
-pub fn plain_share(limit: F64, number: F64, other_number: F64) -> F64 {
-  claim identical(result, share_of(:plain(limit), number, other_number))
-
-  portion(difference(number, other_number), limit)
-}
-
-fn portion(gap: F64, allowance: F64) -> F64 {
+internal fn portion(gap: F64, allowance: F64) -> F64 {
   if allowance == 0.0 { 0.0 } else { gap / allowance }
 }
 
 // This is `(x - y).abs()`, in a form that the prover can see is the same both ways round.
-fn difference(x: F64, y: F64) -> F64 {
+internal fn difference(x: F64, y: F64) -> F64 {
   (if x > y { x - y } else { y - x }).abs()
 }
 

@@ -3,12 +3,12 @@
 // A `key` is a list of numbers as it was given, and its `position` has the position of each of
 // them, as kinds.stet defines it. Keys are what the map keeps, and positions what its tree does.
 
-part proofs/tolerance
+part shortcut, proofs/tolerance
 
 import ./ids { ReadingId }
 import ./kinds {
   Kind, are_close, close_to_itself, same_at_equal_positions, same_both_ways, is_countable, is_kind,
-  is_setting, plain_covers, plain_share, position_of, share_of,
+  is_setting, difference, portion, position_of, share_of,
 }
 
 // Why a key was refused. Components are counted from 0.
@@ -62,8 +62,7 @@ ToleranceError is Shown {
 // The kind of each component of a key.
 pub type Tolerance {
   pub readonly kinds: List<Kind>,
-  // The limits, if every component is plain. Loops over these are faster, since they don't have to
-  // ask each component for its kind.
+  // This is only for speed, and shortcut.stet explains it.
   limits: List<F64>?,
 }
   claim is_tolerance(@kinds)
@@ -77,21 +76,6 @@ pub fn Tolerance.new(kinds: [Kind]) -> Tolerance fails ToleranceError {
   for axis, kind in kinds { check_kind(kind, axis) }
   Tolerance { kinds, limits: plain_limits(kinds) }
 }
-
-fn plain_limits(kinds: [Kind]) -> List<F64>? {
-  claim if result is some(limits) { are_plain(kinds, limits) }
-
-  var limits = List<F64>()
-  for kind in kinds {
-    :plain(limit) = kind else return none
-    limits.push(limit)
-  }
-
-  limits
-}
-
-// If this is true, every key is its own position.
-pub fn Tolerance.is_plain(self) -> Bool { @limits is not none }
 
 fn check_kind(kind: Kind, axis: Int) fails ToleranceError {
   claim succeeds == is_kind(kind)
@@ -131,21 +115,6 @@ pub fn Tolerance.check_key(self, key: [F64]) fails KeyError {
   if @find_uncountable(key) is some(axis) { fail :count_too_large(axis) }
 }
 
-// Returns a key's first component whose count is too large.
-pub fn Tolerance.find_uncountable(self, key: [F64]) -> Int? {
-  proved require key.size == @kinds.size
-
-  claim (result is none) == every axis, kind in @kinds { is_countable(kind, key[axis]) }
-  claim if result is some(axis) { is_first_uncountable(@kinds, key, axis) }
-
-  if @is_plain() { return none }
-  for axis, kind in @kinds {
-    if not kind.can_count(key[axis]) { return axis }
-  }
-
-  none
-}
-
 // Returns where each of a key's components lies on its kind's scale.
 pub fn Tolerance.position(self, key: [F64]) -> List<F64> {
   require key.size == @kinds.size
@@ -162,19 +131,6 @@ pub fn Tolerance.covers_keys(self, key: [F64], other_key: [F64]) -> Bool {
   claim result == is_within(@kinds, key, other_key)
 
   @covers_positions(@position(key), @position(other_key))
-}
-
-// Whether the keys at two positions lie within tolerance of each other.
-pub fn Tolerance.covers_positions(self, position: [F64], other_position: [F64]) -> Bool {
-  require position.size == @kinds.size, other_position.size == @kinds.size
-
-  claim result == are_all_close(@kinds, position, other_position)
-
-  if @limits is some(limits) {
-    every axis, limit in limits { plain_covers(limit, position[axis], other_position[axis]) }
-  } else {
-    every axis, kind in @kinds { kind.covers_positions(position[axis], other_position[axis]) }
-  }
 }
 
 // Returns the share of its allowance that each component's gap takes up, largest first. Of two such
@@ -221,18 +177,6 @@ pub fn Tolerance.largest_share(self, key: [F64], other_key: [F64]) -> F64 {
   }
 
   largest
-}
-
-inline fn Tolerance.share(self, axis: Size, number: F64, other_number: F64) -> F64 {
-  proved require axis < @kinds.size
-
-  claim identical(result, share_of(@kinds[axis], number, other_number))
-
-  if @limits is some(limits) {
-    plain_share(limits[axis], number, other_number)
-  } else {
-    @kinds[axis].share(number, other_number)
-  }
 }
 
 // The package's claims are written in terms of these definitions.
