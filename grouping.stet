@@ -2,11 +2,13 @@
 
 part proofs/grouping
 
+import ./id_counter { next_number }
 import ./ids { EntryId, ReadingId }
 import ./kdtree { Point, Tree, max_height }
 import ./tolerance {
-  Tolerance, are_all_close, roles_are_ignored, within_itself, are_smaller, every_component_counts,
-  is_key, is_largest_first, is_within, largest_share_decides, positions_of, shares_of,
+  Tolerance, are_all_close, are_smaller, every_component_counts, is_key, is_largest_first,
+  is_within, largest_share_decides, positions_of, shares_of, swapping_keys_changes_nothing,
+  within_itself,
 }
 
 // A fixed representative, and the readings that have joined it.
@@ -194,7 +196,7 @@ fn Grouping.begin(edit self, reading: ReadingId, key: [F64]) -> EntryId {
   prove every _, other in @entries {
     not is_within(@tolerance.kinds, other.representative, key)
   } by {
-    roles_are_ignored(@tolerance.kinds, key, other.representative)
+    swapping_keys_changes_nothing(@tolerance.kinds, key, other.representative)
   }
 
   entry = @next_id
@@ -247,9 +249,6 @@ pub fn Grouping.move(edit self, reading: ReadingId, from_entry: EntryId, to_entr
   @entries[to_entry].members.add(reading)
   @remove(reading, from_entry)
 }
-
-// At a billion ids a second, they'd last for 292 years.
-pub fn next_number(id: Int) -> Int { id.checked_add(1) else panic("the map has used up its ids") }
 
 // The package's claims are written in terms of these definitions.
 

@@ -2,7 +2,8 @@
 // several calls is a function that makes them. These use Text values, so that the package's claims
 // are also proved for values that own memory.
 
-import ./grouping { next_number, placed_as_ranked }
+import ./grouping { placed_as_ranked }
+import ./id_counter { next_number }
 import ./tolerantmap { EntryId, Kind, Placement, ReadingId, TolerantMap }
 
 pub type Change =
@@ -90,7 +91,7 @@ pub fn regroup_then_look_up(
     map.current_grouping(),
     keys,
     placements,
-    (old map).next_entry_id(),
+    (old map).current_grouping().next_id,
     at,
     eligible,
   )
@@ -156,11 +157,13 @@ fn apply(edit map: TolerantMap<Text>, changes: [Change]) {
 
 spec fn reuses_no_id(was: TolerantMap<Text>, now: TolerantMap<Text>) -> Bool {
   now.next_reading_id() >= was.next_reading_id()
-    and now.next_entry_id() >= was.next_entry_id()
+    and now.current_grouping().next_id >= was.current_grouping().next_id
     and (every id: ReadingId {
       if now.reading(id) is not none { was.reading(id) is not none or id >= was.next_reading_id() }
     })
     and every id: EntryId {
-      if now.entry(id) is not none { was.entry(id) is not none or id >= was.next_entry_id() }
+      if now.entry(id) is not none {
+        was.entry(id) is not none or id >= was.current_grouping().next_id
+      }
     }
 }

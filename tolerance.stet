@@ -7,8 +7,8 @@ part shortcut, proofs/tolerance
 
 import ./ids { ReadingId }
 import ./kinds {
-  Kind, are_close, close_to_itself, same_at_equal_positions, same_both_ways, is_countable, is_kind,
-  is_setting, difference, portion, position_of, share_of,
+  Kind, are_close, close_to_itself, difference, is_countable, is_kind, is_setting, portion,
+  position_of, same_at_equal_positions, same_both_ways, share_of,
 }
 
 // Why a key was refused. Components are counted from 0.
@@ -277,7 +277,7 @@ pub proof fn every_component_counts(tolerance: Tolerance, key: [F64], a: [F64], 
 
 // Whether two keys are within tolerance, and their shares, don't depend on which is the
 // representative.
-pub proof fn roles_are_ignored(kinds: [Kind], a: [F64], b: [F64]) {
+pub proof fn swapping_keys_changes_nothing(kinds: [Kind], a: [F64], b: [F64]) {
   require is_tolerance(kinds)
 
   claim is_within(kinds, a, b) == is_within(kinds, b, a)

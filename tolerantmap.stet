@@ -11,7 +11,8 @@ pub module
 // claims for the guards in its generic code.
 must only panic explicitly
 
-import ./grouping { Grouping, next_number, one_more_may_begin, one_more_placed }
+import ./grouping { Grouping, one_more_may_begin, one_more_placed }
+import ./id_counter { next_number }
 import ./ids
 import ./kinds { all_plain, is_setting }
 import ./tolerance { Tolerance, are_plain, is_first_uncountable, is_key, is_tolerance }
@@ -472,19 +473,19 @@ pub fn TolerantMap.reading_count(self) -> Size { @readings.size }
 // copy, so that it can be passed to a regrouping of the same map.
 pub fn TolerantMap.tolerance(self) -> List<Kind> { @grouping.tolerance.kinds }
 
-// The laws in proved.stet need these three.
+// The package's claims are written in terms of these definitions. The `internal` ones let the laws
+// in proved.stet see a map's private fields.
+
 internal spec fn TolerantMap.current_grouping(self) -> Grouping { @grouping }
 
 internal spec fn TolerantMap.next_reading_id(self) -> ReadingId { @next_id }
 
-internal spec fn TolerantMap.next_entry_id(self) -> EntryId { @grouping.next_id }
+internal spec fn TolerantMap.keys_oldest_first(self) -> [List<F64>] {
+  @reading_ids().map(id => @readings[id].key)
+}
 
 spec fn are_limits(limits: [F64]) -> Bool {
   limits.size > 0 and every limit in limits { is_setting(limit) }
-}
-
-internal spec fn TolerantMap.keys_oldest_first(self) -> [List<F64>] {
-  @reading_ids().map(id => @readings[id].key)
 }
 
 spec fn TolerantMap.is_regrouping_of(self, was: TolerantMap<V>, placements: [Placement]) -> Bool {
