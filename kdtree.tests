@@ -1,9 +1,8 @@
 // Most of these tests use keys that are their own positions, as plain ones are.
 
 import random
-import ./kinds { Kind, all_plain }
-
-fn plain(limits: [F64]) -> Tolerance { Tolerance.new(all_plain(limits)) }
+import ./kinds { Kind }
+import ./tolerance { plain }
 
 fn tree_of(positions: [List<F64>], tolerance: Tolerance) -> Tree {
   var tree = Tree.new()

@@ -1,7 +1,7 @@
 import random
 import ./kinds { Kind, all_plain }
 
-fn plain(limits: [F64]) -> Tolerance { Tolerance.new(all_plain(limits)) }
+pub fn plain(limits: [F64]) -> Tolerance { Tolerance.new(all_plain(limits)) }
 
 test "a tolerance needs components that are finite and not negative" {
   expect plain([]) fails :empty

@@ -1,8 +1,7 @@
 // Examples of each kind of tolerance. Entries are numbered from 0, oldest first.
 
 import tolerantmap { EntryId, Kind, Outcome, Placement, ToleranceError, TolerantMap }
-
-fn map_of(kind: Kind) -> TolerantMap<Int> { TolerantMap<Int>.new_with_kinds([kind]) }
+import ./helpers { map_of }
 
 // Inserts a key of one component, and returns its entry and how it got there.
 fn put(edit map: TolerantMap<Int>, key: F64) -> (Int, Outcome) {

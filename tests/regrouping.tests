@@ -1,13 +1,7 @@
 // Examples of regrouping, where a reading may join an entry that a later reading began.
 
 import tolerantmap { EntryId, Outcome, Placement, TolerantMap }
-
-// Makes a map of one plain component.
-fn map_of(limit: F64, keys: [F64]) -> TolerantMap<Int> {
-  var map = TolerantMap<Int>.new([limit])
-  for at, key in keys { _ = map.insert([key], at) }
-  map
-}
+import ./helpers { map_of }
 
 // Returns each placement's reading, entry and outcome.
 fn rows(placements: [Placement]) -> List<(Int, Int, Outcome)> {
@@ -15,7 +9,7 @@ fn rows(placements: [Placement]) -> List<(Int, Int, Outcome)> {
 }
 
 test "regrouping gives a reading to a nearer representative that came later, and reports both" {
-  var map = map_of(2.0, [0.0])
+  var map = map_of(:plain(2.0), [0.0])
   expect map.insert([1.9], 1) == Placement { reading: 1, entry: 0, outcome: :joined }
   _ = map.insert([2.1], 2)
   expect map.reading(1)?.entry == EntryId(0)
@@ -26,7 +20,7 @@ test "regrouping gives a reading to a nearer representative that came later, and
 }
 
 test "a later reading's representative outlives it, until the next regrouping" {
-  var map = map_of(2.0, [0.0, 1.9, 2.1])
+  var map = map_of(:plain(2.0), [0.0, 1.9, 2.1])
   _ = map.regroup([2.0])
   _ = map.withdraw(2)
   expect map.entry(3)?.representative == [2.1] and map.entry(3)?.readings() == [1]
@@ -34,7 +28,7 @@ test "a later reading's representative outlives it, until the next regrouping" {
 }
 
 test "a later representative that's equally near is reported, and the older one wins" {
-  var map = map_of(1.0, [0.0, 1.0, 2.0, 3.0, 4.0])
+  var map = map_of(:plain(1.0), [0.0, 1.0, 2.0, 3.0, 4.0])
   expect rows(map.regroup([1.0])) == [
     (0, 3, :created),
     (1, 3, :ambiguous([3, 4])),
@@ -64,14 +58,14 @@ test "earlier and later representatives are ranked together, and the reading can
 }
 
 test "a later representative may be nearer round a circle, and the reading keeps its key" {
-  var map = map_of(0.0, [358.0, 719.75, 0.5])
+  var map = map_of(:plain(0.0), [358.0, 719.75, 0.5])
   expect rows(map.regroup_with_kinds([:circular(period: 360.0, limit: 2.0)]))
     == [(0, 3, :created), (1, 4, :ambiguous([4, 3])), (2, 4, :created)]
   expect map.reading(1)?.key == [719.75]
 }
 
 test "regrouping an emptied map changes its tolerance, and its ids carry on" {
-  var map = map_of(1.0, [0.0, 5.0])
+  var map = map_of(:plain(1.0), [0.0, 5.0])
   for id in map.reading_ids() { _ = map.withdraw(id) }
   expect map.regroup([2.0]) == []
   expect map.insert([0.0], 2) == Placement { reading: 2, entry: 2, outcome: :created }
@@ -79,7 +73,7 @@ test "regrouping an emptied map changes its tolerance, and its ids carry on" {
 }
 
 test "a refused regrouping keeps a move, and uses up no id" {
-  var map = map_of(2.0, [0.0, 3.0, 1.0])
+  var map = map_of(:plain(2.0), [0.0, 3.0, 1.0])
   _ = map.move(2, 1)
   expect map.regroup_with_kinds([:stepped(step: 1e-300, steps: 0)]) fails :count_too_large(1, 0)
   expect map.entry(1)?.readings() == [1, 2]
@@ -87,7 +81,7 @@ test "a refused regrouping keeps a move, and uses up no id" {
 }
 
 test "regrouping forgets a representative that only a moved reading kept" {
-  var map = map_of(2.0, [0.0, 3.0, 1.0])
+  var map = map_of(:plain(2.0), [0.0, 3.0, 1.0])
   _ = map.move(2, 1)
   _ = map.withdraw(1)
   expect map.entry(1)?.representative == [3.0] and map.entry(1)?.readings() == [2]
@@ -96,7 +90,7 @@ test "regrouping forgets a representative that only a moved reading kept" {
 }
 
 test "a later representative may be nearer by having a larger relative allowance" {
-  var map = map_of(0.0, [8.0, 10.0, 12.0])
+  var map = map_of(:plain(0.0), [8.0, 10.0, 12.0])
   expect rows(map.regroup_with_kinds([:relative(fraction: 0.25, floor: 0.0)]))
     == [(0, 3, :created), (1, 4, :ambiguous([4, 3])), (2, 4, :created)]
 }
