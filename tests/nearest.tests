@@ -1,30 +1,100 @@
-// Checks the rules about nearest on the map alone, without the model's way of comparing distances.
-// Keys are small whole numbers, so that shares often tie.
+// Which of several eligible representatives is the nearest.
 
 import random
-import tolerantmap { Kind, Placement, TolerantMap }
+import tolerantmap { EntryId, Kind, Placement, TolerantMap }
+import ./helpers { Limit, draw_keys, draw_kinds, fill, map_of, map_with_entries }
 
-type Limit = Int where 0 <= it <= 4
-
-// The kinds are all plain, unless they're mixed.
-fn draw_kinds(limits: [Limit], is_mixed: Bool, edit rng: random.Rng) -> List<Kind> {
-  limits.map(limit => match if is_mixed { rng.below(4) } else { 0 } {
-    0 => Kind.plain(F64(limit))
-    1 => Kind.relative(F64(limit) / 4.0, F64(rng.below(2)))
-    2 => Kind.circular(F64(5 + rng.below(4)), F64(limit))
-    else => Kind.stepped(F64(1 + rng.below(4)) / 2.0, limit)
-  })
+test "a reading joins the nearest of several, and they're all reported" {
+  var map = map_of(:plain(1.0), [0.0, 1.5])
+  placement = map.insert([1.0], 2)
+  expect placement.entry == 1 and placement.outcome == :ambiguous([1, 0])
 }
 
-fn draw_keys(components: Size, edit rng: random.Rng) -> List<List<F64>> {
-  List.filled_by(60, _ => List.filled_by(components, _ => F64(rng.below(7))))
+test "equal distances go to the older representative, on whichever side it lies" {
+  side = each(-1.0, 1.0)
+  var map = map_of(:plain(1.0), [side, -side])
+  placement = map.insert([0.0], 2)
+  expect placement.entry == 0 and placement.outcome == :ambiguous([0, 1])
 }
 
-fn fill(tolerance: [Kind], keys: [List<F64>]) -> (TolerantMap<Int>, List<Placement>) {
-  var map = TolerantMap<Int>.new_with_kinds(tolerance)
-  placements = keys.map(key => map.insert(key, 0))
-  (map, placements)
+test "withdrawing doesn't change which representative is the older" {
+  var map = map_of(:plain(1.0), [9.0, 1.0, -1.0])
+  _ = map.withdraw(0)
+  expect map.entry_ids() == [1, 2] and map.find([0.0]) == EntryId(1)
 }
+
+test "a reading stays in its entry when a nearer representative appears" {
+  map = map_of(:plain(1.0), [0.0, 1.0, 1.25])
+  expect map.reading(1)?.entry == EntryId(0) and map.find([1.0]) == EntryId(1)
+}
+
+test "gaps are weighed by each component's tolerance" {
+  var map = TolerantMap<Int>.new([1.0, 100.0])
+  by_length = map.insert([-0.75, 0.0], 0)
+  by_share = map.insert([0.5, 50.0], 1)
+  expect map.eligible([0.0, 0.0]) == [by_share.entry, by_length.entry]
+}
+
+test "where the largest shares tie, the second largest decide" {
+  var map = map_with_entries([2.0, 2.0], [[0.0, 0.0], [4.0, 2.0]])
+  expect map.find([2.0, 2.0]) == EntryId(1)
+  expect map.insert([2.0, 2.0], 2)
+    == Placement { reading: 2, entry: 1, outcome: :ambiguous([1, 0]) }
+
+  map = map_with_entries([1.0, 1.0], [[0.9, 0.9], [0.9, -0.2]])
+  expect map.insert([0.0, 0.0], 2)
+    == Placement { reading: 2, entry: 1, outcome: :ambiguous([1, 0]) }
+}
+
+test "equal shares go to the older representative, whichever components they came from" {
+  keys: List<List<F64>> = [[2.0, 10.0], [-1.0, -20.0]]
+  var map = map_with_entries([2.0, 20.0], if each(false, true) { keys.reversed() } else { keys })
+  expect map.insert([0.0, 0.0], 2)
+    == Placement { reading: 2, entry: 0, outcome: :ambiguous([0, 1]) }
+}
+
+test "the last share can decide" {
+  map = map_with_entries([4.0, 4.0, 4.0], [[4.0, 2.0, 1.0], [0.0, -4.0, 2.0]])
+  expect map.find([0.0, 0.0, 0.0]) == EntryId(1)
+}
+
+test "the first difference decides, and not the sum of the shares" {
+  by_second = map_with_entries([10.0, 10.0, 10.0], [[10.0, 7.0, 0.0], [-10.0, 6.0, 6.0]])
+  expect by_second.find([0.0, 0.0, 0.0]) == EntryId(1)
+
+  by_largest = map_with_entries([10.0, 10.0], [[9.0, 0.0], [-8.0, 8.0]])
+  expect by_largest.find([0.0, 0.0]) == EntryId(1)
+}
+
+test "every eligible entry is ranked by its shares, even where a tolerance is 0" {
+  map = map_with_entries(
+    [2.0, 2.0, 0.0],
+    [[2.0, 2.0, 5.0], [-2.0, 1.0, 5.0], [0.0, -2.0, 5.0], [0.0, 0.0, 6.0]],
+  )
+
+  expect map.eligible([0.0, 0.0, 5.0]) == [2, 1, 0]
+}
+
+test "shares are compared whatever their kinds" {
+  var map = TolerantMap<Int>.new_with_kinds([
+    :relative(fraction: 0.25, floor: 0.0),
+    :circular(period: 24.0, limit: 2.0),
+    :stepped(step: 0.1, steps: 2),
+  ])
+
+  expect map.insert([12.0, 23.0, 0.4], 0).outcome == :created
+  expect map.insert([8.0, 0.0, 0.5], 1).outcome == :created
+  expect map.eligible([10.0, 1.0, 0.4]) == [1, 0]
+}
+
+test "a component that rules nothing out still counts toward nearest" {
+  var map = TolerantMap<Int>.new_with_kinds([:plain(1.0), :circular(period: 360.0, limit: 720.0)])
+  for key in [[0.0, 0.0], [2.0, 170.0]] { _ = map.insert(key, 0) }
+  expect map.insert([1.0, 160.0], 0)
+    == Placement { reading: 2, entry: 1, outcome: :ambiguous([1, 0]) }
+}
+
+// The rest check the rules on drawn maps, without the model's way of comparing distances.
 
 // The representatives that are eligible for a key, nearest first.
 fn ranking(map: TolerantMap<Int>, key: [F64]) -> List<List<F64>> {
@@ -47,13 +117,6 @@ fn share(kind: Kind, x: F64, y: F64) -> F64 {
   if gap == 0.0 { 0.0 } else { gap / allowance }
 }
 
-test "a component that rules nothing out still counts toward nearest" {
-  var map = TolerantMap<Int>.new_with_kinds([:plain(1.0), :circular(period: 360.0, limit: 720.0)])
-  for key in [[0.0, 0.0], [2.0, 170.0]] { _ = map.insert(key, 0) }
-  expect map.insert([1.0, 160.0], 0)
-    == Placement { reading: 2, entry: 1, outcome: :ambiguous([1, 0]) }
-}
-
 test "a reading never passes over a representative that's as near everywhere and nearer somewhere" (
   limits: [Limit; 3],
   seed: Int,
@@ -67,32 +130,6 @@ test "a reading never passes over a representative that's as near everywhere and
     joined = shares(tolerance, key, entry.representative)
     for other in others.map(other => shares(tolerance, key, other)) {
       expect other == joined or any axis, x in other { x > joined[axis] }
-    }
-  }
-}
-
-test "a regrouping's answers are what lookups give right after it" (
-  before: [Limit; 3],
-  after: [Limit; 3],
-  seed: Int,
-) {
-  var rng = random.new(seed)
-  is_mixed = each(false, true)
-  var (map, _) = fill(draw_kinds(before, is_mixed, edit rng), draw_keys(before.size, edit rng))
-  for id in map.reading_ids() {
-    if rng.below(4) == 0 { _ = map.withdraw(id) }
-  }
-
-  placements = map.regroup_with_kinds(draw_kinds(after, is_mixed, edit rng))
-  expect placements.map(placement => placement.reading) == map.reading_ids()
-  for placement in placements {
-    reading = map.reading(placement.reading) else panic("a placed reading is missing")
-    expect reading.entry == placement.entry and map.find(reading.key) == reading.entry
-    eligible = map.eligible(reading.key)
-    if eligible.size > 1 {
-      expect placement.outcome == :ambiguous(eligible)
-    } else {
-      expect placement.outcome is :created | :joined
     }
   }
 }
