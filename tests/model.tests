@@ -76,22 +76,34 @@ fn Model.eligible(self, key: [F64]) -> List<EntryId> {
     .map(anchor => anchor.id)
 }
 
-fn Model.place(edit self, id: ReadingId, key: [F64], value: Value) -> Placement {
-  eligible = @eligible(key)
-  entry = eligible.first() else EntryId(@anchors_made)
-  if eligible.is_empty() {
-    @anchors.push(Anchor { id: entry, key })
-    @anchors_made += 1
+// Begins an entry if none is eligible for a key.
+fn Model.begin_if_apart(edit self, key: [F64]) -> EntryId? {
+  if not @eligible(key).is_empty() { return none }
+  id = EntryId(@anchors_made)
+  @anchors.push(Anchor { id, key })
+  @anchors_made += 1
+  id
+}
+
+// Puts a reading in the entry that it began, or else in the nearest.
+fn Model.place(edit self, id: ReadingId, key: [F64], value: Value, begun: EntryId?) -> Placement {
+  (entry, outcome): (EntryId, Outcome) = if begun is some(entry_begun) {
+    (entry_begun, :created)
+  } else {
+    eligible = @eligible(key)
+    nearest = eligible.first() else panic("a key that began no entry has one to join")
+    (nearest, if eligible.size == 1 { :joined } else { :ambiguous(eligible) })
   }
 
   @rows.push(Row { id, key, value, entry })
-  outcome: Outcome = match eligible.size {
-    0 => :created
-    1 => :joined
-    else => :ambiguous(eligible)
-  }
-
   Placement { reading: id, entry, outcome }
+}
+
+fn Model.insert(edit self, key: [F64], value: Value) -> Placement {
+  id = ReadingId(@rows_made)
+  @rows_made += 1
+  begun = @begin_if_apart(key)
+  @place(id, key, value, begun)
 }
 
 fn Model.move(edit self, id: ReadingId, to_entry: EntryId) -> EntryId fails MoveError {
@@ -113,33 +125,26 @@ fn Model.regroup(edit self, tolerance: [Kind]) -> List<Placement> {
   @anchors.clear()
   @tolerance = tolerance
 
-  var founders = Set<ReadingId>()
-  for row in rows {
-    if @eligible(row.key).is_empty() {
-      _ = @place(row.id, row.key, row.value)
-      founders.add(row.id)
-    }
-  }
-
-  @rows.clear()
-  rows.map(row => {
-    placement = @place(row.id, row.key, row.value)
-    if founders.has(row.id) { Placement { ..placement, outcome: :created } } else { placement }
-  })
+  // All of the entries are begun before any reading joins one.
+  begun = rows.map(row => @begin_if_apart(row.key))
+  List.filled_by(rows.size, at => @place(rows[at].id, rows[at].key, rows[at].value, begun[at]))
 }
 
 // The map and the model, which take each step together.
 type Pair { map: TolerantMap<Value>, model: Model }
 
 fn Pair.new(tolerance: [F64]) -> Pair {
-  Pair { map: TolerantMap<Value>.new(tolerance), model: Model { tolerance: plain(tolerance) } }
+  Pair {
+    map: TolerantMap<Value>.new(tolerance),
+    model: Model { tolerance: plain_kinds(tolerance) },
+  }
 }
 
 fn Pair.new_with_kinds(tolerance: [Kind]) -> Pair {
   Pair { map: TolerantMap<Value>.new_with_kinds(tolerance), model: Model { tolerance } }
 }
 
-fn plain(limits: [F64]) -> List<Kind> { limits.map(limit => Kind.plain(limit)) }
+fn plain_kinds(limits: [F64]) -> List<Kind> { limits.map(limit => Kind.plain(limit)) }
 
 fn Pair.insert(edit self, key: [F64]) {
   if key.any(x => x.is_nan() or x.abs() == F64.infinity()) {
@@ -159,8 +164,7 @@ fn Pair.insert(edit self, key: [F64]) {
   expect @map.eligible(key) == @model.eligible(key)
   expect @map.find(key) == @model.eligible(key).first()
   value = value_for(@model.rows_made)
-  expect @map.insert(key, value) == @model.place(ReadingId(@model.rows_made), key, value)
-  @model.rows_made += 1
+  expect @map.insert(key, value) == @model.insert(key, value)
 }
 
 fn Pair.withdraw(edit self, id: ReadingId) {
@@ -193,14 +197,8 @@ fn Pair.move_at_random(edit self, edit rng: random.Rng) {
   @move(id, rng.choice(@model.eligible(row.key)) else panic("a reading's own entry is eligible"))
 }
 
-fn Pair.try_every_move(edit self) {
-  for id in @map.reading_ids() {
-    for entry in @map.entry_ids() { @move(id, entry) }
-  }
-}
-
 fn Pair.regroup(edit self, tolerance: [F64]) {
-  expect @map.regroup(tolerance) == @model.regroup(plain(tolerance))
+  expect @map.regroup(tolerance) == @model.regroup(plain_kinds(tolerance))
 }
 
 fn Pair.regroup_with_kinds(edit self, tolerance: [Kind]) {
@@ -245,6 +243,11 @@ fn expect_rules(map: TolerantMap<Value>) {
   expect listed.sorted() == map.reading_ids()
 }
 
+fn Pair.check(self) {
+  @expect_same_contents()
+  expect_rules(@map)
+}
+
 // Quarters are exact and few, so gaps often tie, or equal the tolerance.
 type Quarters = Int where -6 <= it <= 6
 
@@ -267,55 +270,8 @@ test "it agrees with the model on a small lattice" (steps: List<Step>) {
       :regroup(x, y) => pair.regroup([F64(x.abs()) / 4.0, F64(y.abs()) / 4.0])
     }
 
-    pair.expect_same_contents()
-    expect_rules(pair.map)
+    pair.check()
   }
-}
-
-test "it agrees with the model on any floats" (limits: [F64; 2], keys: List<[F64; 2]>) {
-  if limits.any(limit => not limit.is_finite()) {
-    expect TolerantMap<Value>.new(limits.map(limit => limit.abs())) fails :not_finite(_)
-    return
-  }
-
-  var pair = Pair.new(limits.map(limit => limit.abs()))
-  for key in keys { pair.insert(key) }
-  pair.expect_same_contents()
-  expect_rules(pair.map)
-
-  pair.withdraw(0)
-  pair.try_every_move()
-  pair.expect_same_contents()
-  expect_rules(pair.map)
-
-  pair.regroup(limits.reversed().map(limit => limit.abs()))
-  pair.expect_same_contents()
-  expect_rules(pair.map)
-}
-
-// Generated lists are short, so these runs are the ones with many entries. Tenths aren't exact, so
-// rounding decides the gaps that are near the tolerance.
-test "it agrees with the model over a long run" {
-  components = each(1, 2, 5)
-  scale = each(5e-323, 1.0, 1e307)
-  var rng = random.new(components), mover = random.new(0)
-  var pair = Pair.new(List.filled(components, 0.3 * scale))
-  reach = [170, 20, 5][components / 2]
-  for round in 0..4 {
-    for _ in 0..250 {
-      tenths = List.filled_by(components, _ => rng.below(2 * reach + 1) - reach)
-      pair.insert(tenths.map(n => F64(n) * 0.1 * scale))
-      if rng.below(2) == 0 { pair.withdraw(ReadingId(rng.below(pair.model.rows_made))) }
-      pair.move_at_random(edit mover)
-    }
-
-    pair.expect_same_contents()
-    expect_rules(pair.map)
-    pair.regroup(List.filled_by(components, axis => F64((round + axis) % 4) * 0.1 * scale))
-  }
-
-  for id in pair.map.reading_ids() { pair.withdraw(id) }
-  pair.expect_same_contents()
 }
 
 // std sorts a list of more than 20 items in another way.
@@ -330,6 +286,41 @@ test "it agrees with the model when dozens of entries are eligible, and most of 
   var rng = random.new(6)
   for _ in 0..40 { pair.insert(List.filled_by(6, _ => F64(1 + rng.below(3)))) }
   pair.regroup([3.0, 2.0, 3.0, 3.5, 3.0, 2.0])
+  pair.expect_same_contents()
+}
+
+// Generated lists are short, so the long runs are the ones with many entries. Tenths aren't exact,
+// so rounding decides the gaps that are near the tolerance.
+fn Pair.take_random_steps(
+  edit self,
+  count: Size,
+  scale: F64,
+  edit rng: random.Rng,
+  edit mover: random.Rng,
+) {
+  components = @model.tolerance.size
+  reach = [170, 20, 5][components / 2]
+  for _ in 0..count {
+    tenths = List.filled_by(components, _ => rng.below(2 * reach + 1) - reach)
+    @insert(tenths.map(n => F64(n) * 0.1 * scale))
+    if rng.below(2) == 0 { @withdraw(ReadingId(rng.below(@model.rows_made))) }
+    @move_at_random(edit mover)
+  }
+
+  @check()
+}
+
+test "it agrees with the model over a long run" {
+  components = each(1, 2, 5)
+  scale = each(5e-323, 1.0, 1e307)
+  var rng = random.new(components), mover = random.new(0)
+  var pair = Pair.new(List.filled(components, 0.3 * scale))
+  for round in 0..4 {
+    pair.take_random_steps(250, scale, edit rng, edit mover)
+    pair.regroup(List.filled_by(components, axis => F64((round + axis) % 4) * 0.1 * scale))
+  }
+
+  for id in pair.map.reading_ids() { pair.withdraw(id) }
   pair.expect_same_contents()
 }
 
@@ -348,19 +339,35 @@ test "it agrees with the model over a long run, in any mix of kinds" {
   scale = each(5e-323, 1.0, 1e307)
   var rng = random.new(each(0..4) + 10 * components), mover = random.new(0)
   var pair = Pair.new_with_kinds(List.filled_by(components, _ => draw_kind(scale, edit rng)))
-  reach = [170, 20, 5][components / 2]
   for _ in 0..4 {
-    for _ in 0..150 {
-      tenths = List.filled_by(components, _ => rng.below(2 * reach + 1) - reach)
-      pair.insert(tenths.map(n => F64(n) * 0.1 * scale))
-      if rng.below(2) == 0 { pair.withdraw(ReadingId(rng.below(pair.model.rows_made))) }
-      pair.move_at_random(edit mover)
-    }
-
-    pair.expect_same_contents()
-    expect_rules(pair.map)
+    pair.take_random_steps(150, scale, edit rng, edit mover)
     pair.regroup_with_kinds(List.filled_by(components, _ => draw_kind(scale, edit rng)))
   }
+}
+
+// Inserts some keys, withdraws the first, and tries to move every reading to every entry.
+fn Pair.insert_and_move(edit self, keys: [[F64; 2]]) {
+  for key in keys { @insert(key) }
+  @check()
+
+  @withdraw(0)
+  for id in @map.reading_ids() {
+    for entry in @map.entry_ids() { @move(id, entry) }
+  }
+
+  @check()
+}
+
+test "it agrees with the model on any floats" (limits: [F64; 2], keys: List<[F64; 2]>) {
+  if limits.any(limit => not limit.is_finite()) {
+    expect TolerantMap<Value>.new(limits.map(limit => limit.abs())) fails :not_finite(_)
+    return
+  }
+
+  var pair = Pair.new(limits.map(limit => limit.abs()))
+  pair.insert_and_move(keys)
+  pair.regroup(limits.reversed().map(limit => limit.abs()))
+  pair.check()
 }
 
 // Turns any kind into one that's accepted, and leaves those alone.
@@ -385,16 +392,7 @@ test "it agrees with the model on any kinds and any floats" (
   keys: List<[F64; 2]>,
 ) {
   var pair = Pair.new_with_kinds(first.map(acceptable))
-  for key in keys { pair.insert(key) }
-  pair.expect_same_contents()
-  expect_rules(pair.map)
-
-  pair.withdraw(0)
-  pair.try_every_move()
-  pair.expect_same_contents()
-  expect_rules(pair.map)
-
+  pair.insert_and_move(keys)
   pair.regroup_with_kinds(second.map(acceptable))
-  pair.expect_same_contents()
-  expect_rules(pair.map)
+  pair.check()
 }
