@@ -2,7 +2,8 @@
 // counts.
 
 import random
-import tolerantmap { ReadingId, TolerantMap }
+import tolerantmap { TolerantMap }
+import ./timing { lifetime_heading, time_lifetime }
 
 table Shape | readings: Size | components: Size | tolerance: F64 | entries: Size {
   // Every reading is the same, but for noise.
@@ -48,36 +49,12 @@ fn key_for(shape: Shape, n: Int, edit rng: random.Rng) -> List<F64> {
   })
 }
 
-data WrongCount { found: Int, expected: Int }
-
-fn check_count(found: Int, expected: Int) {
-  if found != expected { fail WrongCount { found, expected } }
-}
-
-fn timed<E>(work: fn() fails E) -> Text fails E {
-  start = Clock.monotonic()
-  work()
-  "{(Clock.monotonic() - start).ms()} ms".pad_start(10)
-}
-
-fn run(shape: Shape) {
-  var rng = random.new(1)
-  keys = List.filled_by(shape.readings, n => key_for(shape, n, edit rng))
-  tolerance = List.filled(shape.components, shape.tolerance)
-  var map = TolerantMap<Int>.new(tolerance)
-
-  insert = timed(() => for n, key in keys { _ = map.insert(key, n) })
-  check_count(map.entry_count(), shape.entries)
-  find = timed(() => check_count(keys.count(key => map.find(key) is not none), shape.readings))
-  regroup = timed(() => check_count(map.regroup(tolerance).size, shape.readings))
-  check_count(map.entry_count(), shape.entries)
-  withdraw = timed(() => for n in 0..shape.readings { _ = map.withdraw(ReadingId(n)) })
-  check_count(map.entry_count() + map.reading_count(), 0)
-
-  Console.print("{shape.name.pad_end(10)}{insert}{find}{regroup}{withdraw}")
-}
-
 fn main() {
-  Console.print("              insert      find   regroup  withdraw")
-  for shape in Shape.all { run(shape) }
+  Console.print(lifetime_heading)
+  for shape in Shape.all {
+    var rng = random.new(1)
+    keys = List.filled_by(shape.readings, n => key_for(shape, n, edit rng))
+    map = TolerantMap<Int>.new(List.filled(shape.components, shape.tolerance))
+    time_lifetime(shape.name, map, keys, shape.entries)
+  }
 }

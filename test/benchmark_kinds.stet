@@ -2,7 +2,8 @@
 // checks the counts.
 
 import random
-import tolerantmap { Kind, ReadingId, TolerantMap }
+import tolerantmap { Kind, TolerantMap }
+import ./timing { lifetime_heading, time_lifetime }
 
 const readings = 1_000_000
 
@@ -48,35 +49,12 @@ fn key_for(shape: Shape, n: Int, edit rng: random.Rng) -> List<F64> {
   }
 }
 
-data WrongCount { found: Int, expected: Int }
-
-fn check_count(found: Int, expected: Int) {
-  if found != expected { fail WrongCount { found, expected } }
-}
-
-fn timed<E>(work: fn() fails E) -> Text fails E {
-  start = Clock.monotonic()
-  work()
-  "{(Clock.monotonic() - start).ms()} ms".pad_start(10)
-}
-
-fn run(shape: Shape) {
-  var rng = random.new(1)
-  keys = List.filled_by(readings, n => key_for(shape, n, edit rng))
-  var map = TolerantMap<Int>.new_with_kinds(tolerance_for(shape))
-
-  insert = timed(() => for n, key in keys { _ = map.insert(key, n) })
-  check_count(map.entry_count(), shape.entries)
-  find = timed(() => check_count(keys.count(key => map.find(key) is not none), readings))
-  regroup = timed(() => check_count(map.regroup_with_kinds(map.tolerance()).size, readings))
-  check_count(map.entry_count(), shape.entries)
-  withdraw = timed(() => for n in 0..readings { _ = map.withdraw(ReadingId(n)) })
-  check_count(map.entry_count() + map.reading_count(), 0)
-
-  Console.print("{shape.name.pad_end(10)}{insert}{find}{regroup}{withdraw}")
-}
-
 fn main() {
-  Console.print("              insert      find   regroup  withdraw")
-  for shape in Shape.all { run(shape) }
+  Console.print(lifetime_heading)
+  for shape in Shape.all {
+    var rng = random.new(1)
+    keys = List.filled_by(readings, n => key_for(shape, n, edit rng))
+    map = TolerantMap<Int>.new_with_kinds(tolerance_for(shape))
+    time_lifetime(shape.name, map, keys, shape.entries)
+  }
 }

@@ -1,6 +1,7 @@
 // Times moving many readings, beside withdrawing the same ones, and checks the counts.
 
 import tolerantmap { EntryId, Kind, ReadingId, TolerantMap }
+import ./timing { check_count, timed }
 
 // Each shape has pairs of entries, and readings that lie between the two of a pair. Those join the
 // second, and are moved to the first. The second's own reading is withdrawn, so it then goes.
@@ -27,18 +28,6 @@ fn fill(shape: Shape) -> (TolerantMap<Int>, List<(ReadingId, EntryId)>) {
 
   check_count(map.entry_count(), 2 * shape.pairs)
   (map, moves)
-}
-
-data WrongCount { found: Int, expected: Int }
-
-fn check_count(found: Int, expected: Int) {
-  if found != expected { fail WrongCount { found, expected } }
-}
-
-fn timed<E>(work: fn() fails E) -> Text fails E {
-  start = Clock.monotonic()
-  work()
-  "{(Clock.monotonic() - start).ms()} ms".pad_start(10)
 }
 
 fn run(shape: Shape) {

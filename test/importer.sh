@@ -14,21 +14,24 @@ block() {
     "$package/README.md"
 }
 
+release_and_run() {
+  stet release >&2
+  out/main
+}
+
+# Runs README.md's nth example by the command that follows, and compares what it prints.
+check_example() {
+  n=$1
+  shift
+  block stet "$n" > src/main.stet
+  "$@" > printed.txt
+  block text "$n" | diff - printed.txt
+}
+
 stet new . tool empty
 stet add "$package" lab/tolerantmap > added.txt 2>&1 || { cat added.txt; exit 1; }
 if grep 'unproved guard' added.txt; then exit 1; fi
 
-block stet 1 > src/main.stet
-stet release
-block text 1 > expected.txt
-out/main | diff expected.txt -
-
-block stet 2 > src/main.stet
-block text 2 > expected.txt
-stet run > printed.txt
-diff expected.txt printed.txt
-
-block stet 3 > src/main.stet
-stet release
-block text 3 > expected.txt
-out/main | diff expected.txt -
+check_example 1 release_and_run
+check_example 2 stet run
+check_example 3 release_and_run
