@@ -160,14 +160,14 @@ Two kinds of key are much slower, though their answers are still right:
 These hold for any mix of kinds, after any inserts, withdrawals, moves and regroupings.
 - Every reading is in exactly one entry, within tolerance of its representative. No entry is empty, and no two representatives are within tolerance of each other.
 - Inserts, lookups, moves and regroupings choose, rank and report entries as this page says. Right after a regrouping, `find` and `eligible` agree with what it reported.
-- Only a move can pass over a representative that has a smaller share in one component and a larger share in none.
+- Neither an insert nor a regrouping passes over an eligible representative that has a smaller share in one component and a larger share in none.
 - Readings keep their ids, keys and values. An insert, a withdrawal or a move changes no other reading, and no remaining representative. A reading can be moved straight back if its old entry is still there.
 - A map never uses an id twice, and its lists and counts agree with what it holds.
-- A key, a tolerance or a move is refused exactly when it breaks a rule above, or when a regrouping would change the number of components. A refused call leaves the map as it was.
+- A call is refused exactly when it breaks a rule above, or is a regrouping that would change the number of components. A refused call leaves the map as it was.
 - How two keys compare doesn't change if you swap them, reorder their components along with the tolerance's, or replace a number by one with the same count or the same place on its circle.
 - Every call ends, and none panics unless it runs out of memory, stack or its 2^63 ids. `stet add` reports five calls of `panic`, but only the one for ids can be reached. The search tree is at most 1,024 levels deep, and your program has to leave enough stack for that.
 
-The proofs are about F64 arithmetic, and maps whose values are Texts.
+The proofs are about F64 arithmetic, and maps whose values are Texts. They start from a circular number's place on its circle, and don't cover finding it.
 
 ## What's only tested
 - Other types of value work too, including records that own memory and a type that can't be copied. The tests compare the map with a slow model.
