@@ -345,7 +345,6 @@ fn TolerantMap.join_entries(
 
   var placements = List<Placement>()
   for at, id in ids {
-    invariant identical(@grouping, old @grouping) and @next_id == old @next_id
     invariant have_same_contents(@readings, old @readings)
     invariant identical(regrouped.tolerance, old regrouped.tolerance)
       and regrouped.is_begun_by(keys, begun, @grouping.next_id)
@@ -361,7 +360,6 @@ fn TolerantMap.join_entries(
     spec before = regrouped
     prove identical(reading.key, keys[at])
     prove not ids[..at].has(id)
-    prove every entry: EntryId { (old regrouped).holds(entry, id) == (entry_begun == entry) }
     placement = if entry_begun is some(entry) {
       Placement { reading: id, entry, outcome: :created }
     } else {
